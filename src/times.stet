@@ -1,0 +1,34 @@
+// Times in the night, which runs from 9pm until 5am.
+
+pub const dusk = 0
+pub const dawn = 480
+
+const minutes_in_day = 24 * 60
+const dusk_time_of_day = 21 * 60
+
+// Minutes since dusk.
+pub type Minute = Int where dusk <= it <= dawn
+
+// Both ends are included, so a single minute has `from == until`.
+pub data Span { from: Minute, until: Minute } where from <= until
+
+pub fn Span.at(minute: Minute) -> Span { Span { from: minute, until: minute } }
+
+pub fn Span.covers(self, minute: Int) -> Bool { @from <= minute <= @until }
+
+pub fn Span.overlaps(self, other: Span) -> Bool { @from <= other.until and other.from <= @until }
+
+// Returns the minutes that lie between two spans, or 0 if they overlap.
+pub fn Span.gap_to(self, other: Span) -> Int {
+  max(0, max(other.from - @until, @from - other.until))
+}
+
+// Returns a time as a clock shows it, such as "11:05pm".
+pub fn clock(minute: Minute) -> Text {
+  time_of_day = (dusk_time_of_day + minute) % minutes_in_day
+  hour = time_of_day / 60
+  "{(hour + 11) % 12 + 1}:{(time_of_day % 60).zero_pad(2)}{if hour < 12 { "am" } else { "pm" }}"
+}
+
+expect clock(dusk) == "9:00pm" and clock(dawn) == "5:00am"
+expect clock(179) == "11:59pm" and clock(180) == "12:00am" and clock(245) == "1:05am"
