@@ -1,0 +1,62 @@
+// The officer's notebook. It holds his evidence and your statements, and takes no entry that
+// clashes with another.
+part proofs/notebook
+
+import ./chart { Harbor, rowing_minutes }
+import ./facts { Conflict, Fact, Person, conflict }
+import ./nights {
+  Meeting, Night, Stay, can_both_be_true, is_at, is_possible, is_true, is_true_at, is_with_you,
+}
+import ./times { Minute }
+
+pub type Source =
+  | witness(Text)  // Someone saw it.
+  | oath           // You swore it before the interview.
+  | answer(Int)    // You said it in answer to the question with this number.
+
+// `setting` is the player's own description of the place, such as "the Drowned Rat".
+pub data Entry { source: Source, fact: Fact, setting: Text? = none }
+
+pub data Clash { earlier: Entry, later: Entry, reason: Conflict }
+
+pub spec fn can_all_be_true(entries: [Entry]) -> Bool {
+  any night: Night {
+    is_possible(night) and every entry in entries { is_true(entry.fact, night) }
+  }
+}
+
+pub type Notebook { pub readonly entries: List<Entry> = [] }
+  claim can_all_be_true(@entries)
+
+pub fn Notebook.new() -> Notebook {
+  proof agreeing_entries_can_be_true([])
+  Notebook {}
+}
+
+// Adds the entry, or else returns its clash with the earliest entry that it can't stand beside.
+pub fn Notebook.write(edit self, entry: Entry) -> Clash? {
+  claim (result is none) == can_all_be_true(old @entries + [entry])
+  claim @entries == if result is none { old @entries + [entry] } else { old @entries }
+  claim if result is some(clash) {
+    @entries.has(clash.earlier)
+      and clash.later == entry
+      and not can_both_be_true(clash.earlier.fact, clash.later.fact)
+  }
+
+  for earlier in @entries {
+    if conflict(earlier.fact, entry.fact) is some(reason) {
+      return Clash { earlier, later: entry, reason }
+    }
+  }
+
+  proof agreeing_entries_can_be_true(@entries + [entry])
+  @entries.push(entry)
+  none
+}
+
+// Any one entry could be true by itself, so both halves of a clash are needed.
+pub proof fn no_entry_is_impossible_alone(entry: Entry) {
+  claim can_all_be_true([entry])
+
+  agreeing_entries_can_be_true([entry])
+}
