@@ -1,0 +1,48 @@
+import ./facts { Fact, Whereabouts, conflict }
+
+fn said(whereabouts: Whereabouts, span: Span) -> Entry {
+  Entry { source: :answer(1), fact: Fact { span, whereabouts } }
+}
+
+fn seen(whereabouts: Whereabouts) -> Entry {
+  Entry { source: :witness("the sexton"), fact: Fact { span: Span.at(60), whereabouts } }
+}
+
+fn explained(earlier: Entry, later: Entry) -> Text? {
+  explanation(Clash { earlier, later, reason: try conflict(earlier.fact, later.fact) })
+}
+
+const hour = Span { from: 60, until: 120 }
+
+test "a statement says all that its fact does" {
+  party = Company { names: ["Tom", "Ann", "my aunt"], is_everyone: true }
+  expect sentence(Entry { ..said(:ashore(:culver, party), hour), setting: "the inn" })
+    == "I was at Culver (the inn) from 10:00pm until 11:00pm, with Tom, Ann and my aunt and nobody else."
+  expect sentence(said(:ashore(:culver, Company { is_everyone: true }), Span.at(0)))
+    == "I was at Culver at 9:00pm, alone."
+  expect sentence(said(:at_sea, Span.at(60))) == "I was at sea at 10:00pm."
+  expect sentence(said(:not_at(:dunlin), hour))
+    == "I was not at Dunlin at any time from 10:00pm until 11:00pm."
+  expect sentence(said(:other_at("my aunt", :fulmar), Span.at(60)))
+    == "My aunt was at Fulmar at 10:00pm."
+}
+
+test "a sighting names its witness" {
+  expect sentence(seen(:ashore(:culver, Company { names: ["Osk"] })))
+    == "The sexton saw you at Culver at 10:00pm, with Osk."
+  expect sentence(seen(:other_at("Osk", :culver))) == "The sexton saw Osk at Culver at 10:00pm."
+}
+
+test "each kind of clash is explained" {
+  visit = said(:ashore(:culver, Company { names: ["my aunt"] }), hour)
+  expect explained(visit, said(:ashore(:dunlin, Company {}), Span.at(121)))
+    == "It's 20 minutes' row between Culver and Dunlin, and you had 1 minute."
+  expect explained(visit, said(:other_at("my aunt", :dunlin), Span.at(90)))
+    == "That puts your aunt at both Culver and Dunlin at 10:30pm."
+  expect explained(visit, said(:at_sea, Span { from: 0, until: 70 }))
+    == "That puts you both ashore and at sea at 10:00pm."
+  expect explained(visit, said(:not_at(:culver), Span.at(120)))
+    == "So at 11:00pm you were at Culver, and you weren't."
+  expect explained(visit, said(:ashore(:culver, Company { is_everyone: true }), Span.at(60)))
+    == "So at 10:00pm your aunt was with you, and wasn't."
+}
