@@ -1,0 +1,153 @@
+// Reads times and lengths of time as people say them, such as "half past one" or "for an hour".
+import ./times { dawn, dusk }
+import ./words { Word, key_at, spells }
+
+// `value` was read from the words before `end`. If `is_plain_number`, it may well be part of a
+// name, as in "the Three Tuns".
+pub data Reading { value: Int, end: Int, is_plain_number: Bool = false }
+
+const number_words: List<Text> = [
+  "zero", "one", "two", "three", "four", "five", "six", "seven", "eight", "nine", "ten", "eleven",
+  "twelve", "thirteen", "fourteen", "fifteen", "sixteen", "seventeen", "eighteen", "nineteen",
+]
+
+const tens_words: List<Text> = [
+  "twenty", "thirty", "forty", "fifty", "sixty", "seventy", "eighty", "ninety",
+]
+
+fn number_named(key: Str) -> Int? {
+  if tens_words.find_where(word => word == key) is some(at) { return 20 + 10 * at }
+  number_words.find_where(word => word == key)
+}
+
+// No time has more than four digits.
+fn digits(key: Str) -> Int? {
+  if key.size <= 4 { key.parse_digits(10) } else { none }
+}
+
+// Reads "25", "twenty five" or "twenty-five".
+fn number(words: [Word], at: Int) -> Reading? {
+  key = key_at(words, at)
+  if digits(key) is some(value) { return Reading { value, end: at + 1 } }
+
+  (first, joined) = key.cut('-')
+  value = try number_named(first)
+  if value >= 20 and number_named(joined else key_at(words, at + 1)) is some(units) and units < 10 {
+    return Reading { value: value + units, end: if joined is none { at + 2 } else { at + 1 } }
+  }
+
+  if joined is none { Reading { value, end: at + 1 } } else { none }
+}
+
+fn is_minutes_word(key: Str) -> Bool { key is "minutes" | "minute" | "mins" | "min" }
+
+// Returns minutes since dusk, counting on through the next day. Without "am" or "pm", an hour is
+// the one that falls in the night. A time that no clock shows comes out as later than dawn.
+fn since_dusk(hour: Int, minute: Int, suffix: Str) -> Int {
+  if hour > 24 or minute > 59 { return dawn + 1 }
+  hour_of_day = match suffix {
+    "am" if hour == 12 => 0
+    "pm" if hour < 12 => hour + 12
+    "" if 9 <= hour <= 12 => hour + 12
+    else => hour
+  }
+
+  (hour_of_day - 21).floor_mod(24) * 60 + minute
+}
+
+// Reads "11", "11:30pm", "2330", "eleven thirty", "one o'clock" or "midnight".
+fn clock_reading(words: [Word], at: Int) -> Reading? {
+  key = key_at(words, at)
+  match key {
+    "dusk" => return Reading { value: dusk, end: at + 1 }
+    "midnight" => return Reading { value: since_dusk(12, 0, ""), end: at + 1 }
+    "dawn" => return Reading { value: dawn, end: at + 1 }
+    else => {}
+  }
+
+  bare = key.strip_suffix("am") else key.strip_suffix("pm") else key
+  var suffix = key[bare.size..], hour = 0, minute = 0, end = at + 1
+  if bare.cut(':') is (hours, some(minutes)) {
+    (hour, minute) = (try digits(hours), try digits(minutes))
+  } else if bare.size > 2 and digits(bare) is some(both) {
+    (hour, minute) = (both / 100, both % 100)
+  } else {
+    hour = try (digits(bare) else number_named(key))
+    if suffix == "" and number(words, end) is some(more) { (minute, end) = (more.value, more.end) }
+  }
+
+  if key_at(words, end) is "o'clock" | "oclock" { end += 1 }
+  if suffix == "" and key_at(words, end) is "am" | "pm" {
+    (suffix, end) = (key_at(words, end), end + 1)
+  }
+
+  is_plain_number = end == at + 1 and suffix == "" and not key.has(':')
+  Reading { value: since_dusk(hour, minute, suffix), end, is_plain_number }
+}
+
+// Reads "half past one", "a quarter to two", "ten past 11" or "half eleven".
+fn offset_reading(words: [Word], at: Int, may_start_range: Bool) -> Reading? {
+  start = if key_at(words, at) == "a" { at + 1 } else { at }
+  offset = match key_at(words, start) {
+    "half" => Reading { value: 30, end: start + 1 }
+    "quarter" => Reading { value: 15, end: start + 1 }
+    else => try number(words, at)
+  }
+
+  says_minutes = is_minutes_word(key_at(words, offset.end))
+  link = if says_minutes { offset.end + 1 } else { offset.end }
+  match key_at(words, link) {
+    "past" => shifted(try clock_reading(words, link + 1), offset.value)
+    "to" => {
+      // "11 to 12" is a range, and so is "from ten to one", unless another end follows it.
+      hour = try clock_reading(words, link + 1)
+      is_range = key_at(words, at) == "10"
+        or may_start_range and key_at(words, hour.end) is not ("to" | "until" | "till" | "-")
+      is_offset =
+        says_minutes or offset.value is 5 | 15 | 20 | 25 or offset.value == 10 and not is_range
+      if is_offset { shifted(hour, -offset.value) } else { none }
+    }
+    _ if key_at(words, start) == "half" => shifted(try clock_reading(words, link), 30)
+    else => none
+  }
+}
+
+fn shifted(hour: Reading, minutes: Int) -> Reading {
+  Reading { value: hour.value + minutes, end: hour.end }
+}
+
+// Reads a time as minutes since dusk, which may be outside the night.
+pub fn time_at(words: [Word], at: Int) -> Reading? {
+  offset_reading(words, at, key_at(words, at - 1) == "from") else clock_reading(words, at)
+}
+
+// Reads "20 minutes", "half an hour", "2 hours 10 minutes" or "an hour and a half", as minutes.
+pub fn duration_at(words: [Word], at: Int) -> Reading? {
+  if spells(words, at, "half an hour") { return Reading { value: 30, end: at + 3 } }
+  if spells(words, at, "a quarter of an hour") { return Reading { value: 15, end: at + 5 } }
+
+  count = if key_at(words, at) is "a" | "an" {
+    Reading { value: 1, end: at + 1 }
+  } else {
+    try number(words, at)
+  }
+
+  if is_minutes_word(key_at(words, count.end)) {
+    return Reading { value: count.value, end: count.end + 1 }
+  }
+
+  if spells(words, count.end, "and a half hours") {
+    return Reading { value: count.value * 60 + 30, end: count.end + 4 }
+  }
+
+  if key_at(words, count.end) is not ("hour" | "hours") { return none }
+
+  (minutes, end) = (count.value * 60, count.end + 1)
+  if spells(words, end, "and a half") { return Reading { value: minutes + 30, end: end + 3 } }
+  rest = if key_at(words, end) == "and" { end + 1 } else { end }
+  if number(words, rest) is some(more) and is_minutes_word(key_at(words, more.end)) {
+    return Reading { value: minutes + more.value, end: more.end + 1 }
+  }
+
+  Reading { value: minutes, end }
+}

@@ -1,0 +1,68 @@
+import ./times { Minute, clock }
+import ./words { split }
+
+// Returns the time that the whole text names.
+fn time_of(text: Str) -> Text? {
+  typed = split(text)
+  reading = try time_at(typed, 0)
+  if reading.end != typed.size { return none }
+  if Minute.of(reading.value) is some(minute) { clock(minute) } else { "outside" }
+}
+
+fn length_of(text: Str) -> Int? {
+  typed = split(text)
+  reading = try duration_at(typed, 0)
+  if reading.end == typed.size { reading.value } else { none }
+}
+
+test "every time reads back as the clock shows it" {
+  for minute in dusk..=dawn { expect time_of(clock(minute)) == clock(minute) }
+}
+
+test "one time can be said in many ways" {
+  expect time_of(
+    each(
+      "11:30",
+      "11.30 PM",
+      "2330",
+      "1130",
+      "23:30",
+      "11 30",
+      "eleven thirty",
+      "half past eleven",
+      "half 11",
+      "thirty minutes to midnight",
+    )
+  ) == "11:30pm"
+  expect time_of(each("12", "12am", "0:00", "24:00", "midnight", "twelve o'clock")) == "12:00am"
+  expect time_of(each("a quarter to two", "1:45 a.m.", "one forty-five", "one forty five", "0145"))
+    == "1:45am"
+  expect time_of(each("ten to one", "10 minutes to 1")) == "12:50am"
+  expect time_of("twenty-five past 4") == "4:25am"
+}
+
+test "a time outside the night isn't moved into it" {
+  expect time_of(
+    each("8:59", "5:01", "11am", "1pm", "12pm", "25:00", "1:60", "five to nine", "9999")
+  ) == "outside"
+}
+
+test "ranges and names aren't single times" {
+  expect time_of(each("11 to 12", "10 to 1", "tom", "sam", "one-eyed", "99999999999999999999", ""))
+    is none
+}
+
+test "lengths of time" {
+  expect length_of(
+    each(
+      "90 minutes",
+      "ninety mins",
+      "an hour and a half",
+      "one and a half hours",
+      "1 hour 30 minutes",
+    )
+  ) == 90
+  expect length_of("half an hour") == 30 and length_of("two hours") == 120
+  expect length_of("a minute") == 1 and length_of("a quarter of an hour") == 15
+  expect length_of(each("20", "a drink")) is none
+}
