@@ -2,9 +2,9 @@
 import ./times { dawn, dusk }
 import ./words { Word, key_at, spells }
 
-// `value` was read from the words before `end`. If `is_plain_number`, it may well be part of a
-// name, as in "the Three Tuns".
-pub data Reading { value: Int, end: Int, is_plain_number: Bool = false }
+// `value` was read from the words before `end`. `may_be_name` is for a lone word that could as
+// well be part of a name, as in "the Three Tuns" or "Dawn".
+pub data Reading { value: Int, end: Int, may_be_name: Bool = false }
 
 const number_words: List<Text> = [
   "zero", "one", "two", "three", "four", "five", "six", "seven", "eight", "nine", "ten", "eleven",
@@ -59,9 +59,9 @@ fn since_dusk(hour: Int, minute: Int, suffix: Str) -> Int {
 fn clock_reading(words: [Word], at: Int) -> Reading? {
   key = key_at(words, at)
   match key {
-    "dusk" => return Reading { value: dusk, end: at + 1 }
-    "midnight" => return Reading { value: since_dusk(12, 0, ""), end: at + 1 }
-    "dawn" => return Reading { value: dawn, end: at + 1 }
+    "dusk" => return Reading { value: dusk, end: at + 1, may_be_name: true }
+    "midnight" => return Reading { value: since_dusk(12, 0, ""), end: at + 1, may_be_name: true }
+    "dawn" => return Reading { value: dawn, end: at + 1, may_be_name: true }
     else => {}
   }
 
@@ -81,8 +81,8 @@ fn clock_reading(words: [Word], at: Int) -> Reading? {
     (suffix, end) = (key_at(words, end), end + 1)
   }
 
-  is_plain_number = end == at + 1 and suffix == "" and not key.has(':')
-  Reading { value: since_dusk(hour, minute, suffix), end, is_plain_number }
+  may_be_name = end == at + 1 and suffix == "" and not key.has(':')
+  Reading { value: since_dusk(hour, minute, suffix), end, may_be_name }
 }
 
 // Reads "half past one", "a quarter to two", "ten past 11" or "half eleven".

@@ -1,0 +1,267 @@
+// Picks the place, the times and the companions out of a short phrase.
+import ./chart { Harbor }
+import ./spoken_time { duration_at, time_at }
+import ./times { Minute, dawn, dusk }
+import ./wording { capitalized }
+import ./words { Word, key_at, spells, split }
+
+// `setting` is whatever else was said of the place, such as "the Drowned Rat". `at` is a time that
+// came with no word for a start or an end.
+pub data Phrase {
+  harbor: Harbor? = none,
+  is_at_sea: Bool = false,
+  setting: Text? = none,
+  at: Minute? = none,
+  from: Minute? = none,
+  until: Minute? = none,
+  duration: Int? = none,
+  names: List<Text> = [],
+  is_everyone: Bool = false,
+}
+
+// Why the officer won't guess at what a phrase means.
+pub table Puzzle | reply: Str {
+  hedged         | "Tell me what did happen, not what didn't or might have."
+  vague          | "Be exact, please."
+  outside_night  | "The night ran from 9pm until 5am."
+  two_harbors    | "One harbor at a time."
+  two_times      | "One stretch of time, please."
+  pronoun        | "Names, please."
+}
+
+type Idiom = sea | all_night | nobody_else | only | company | hedge | filler
+
+// An idiom has to come before any shorter one that it begins with.
+const idioms: List<(Text, Idiom)> = [
+  ("out at sea", :sea),
+  ("at sea", :sea),
+  ("on the water", :sea),
+  ("rowing", :sea),
+  ("afloat", :sea),
+  ("adrift", :sea),
+  ("all night", :all_night),
+  ("nobody else", :nobody_else),
+  ("no one else", :nobody_else),
+  ("nobody", :nobody_else),
+  ("no one", :nobody_else),
+  ("no-one", :nobody_else),
+  ("noone", :nobody_else),
+  ("none", :nobody_else),
+  ("all alone", :nobody_else),
+  ("alone", :nobody_else),
+  ("by myself", :nobody_else),
+  ("myself", :nobody_else),
+  ("on my own", :nobody_else),
+  ("just me", :nobody_else),
+  ("only me", :nobody_else),
+  ("only", :only),
+  ("just", :only),
+  ("with", :company),
+  ("but", :company),
+  ("not", :hedge),
+  ("no", :hedge),
+  ("never", :hedge),
+  ("wasn't", :hedge),
+  ("weren't", :hedge),
+  ("didn't", :hedge),
+  ("don't", :hedge),
+  ("can't", :hedge),
+  ("without", :hedge),
+  ("except", :hedge),
+  ("or", :hedge),
+  ("maybe", :hedge),
+  ("perhaps", :hedge),
+  ("i think", :filler),
+  ("it was", :filler),
+  ("that was", :filler),
+  ("of course", :filler),
+  ("i", :filler),
+  ("me", :filler),
+  ("we", :filler),
+  ("was", :filler),
+  ("were", :filler),
+  ("stayed", :filler),
+  ("there", :filler),
+  ("still", :filler),
+]
+
+fn is_preposition(key: Str) -> Bool {
+  key is "at" | "in" | "on" | "inside" | "under" | "behind" | "to" | "from"
+}
+
+fn is_activity(key: Str) -> Bool {
+  key is "playing" | "drinking" | "eating" | "mending" | "fishing" | "singing" | "dancing"
+    | "talking" | "sleeping" | "praying" | "having"
+}
+
+fn harbor_named(key: Str) -> Harbor? { Harbor.from_name(key) }
+
+// Returns whether a name couldn't run on into this word.
+fn ends_name(key: Str) -> Bool {
+  key is "" | "," | "-" | "and" | "with" | "alone" | "for" | "until" | "till"
+    or is_preposition(key)
+    or harbor_named(key) is not none
+}
+
+// Words go to `name` while `is_naming`, and otherwise to `setting`.
+type Parser {
+  words: List<Word>,
+  is_naming: Bool,
+  position: Int = 0,
+  phrase: Phrase = Phrase {},
+  harbors: List<Harbor> = [],
+  name: List<Word> = [],
+  setting: List<Word> = [],
+  says_only: Bool = false,
+}
+
+fn Parser.key(self, offset: Int = 0) -> Str { key_at(@words, @position + offset) }
+
+// Returns whether the next word would start a new part of the phrase, and not continue one.
+fn Parser.is_between_parts(self) -> Bool {
+  not @is_naming and (@setting.is_empty() or ends_name(@key(-1)))
+}
+
+fn Parser.end_name(edit self) {
+  first = @name.first() else return
+  if @name.size == 1 and first.key is "him" | "her" | "them" | "someone" | "somebody" | "you" {
+    fail Puzzle.pronoun
+  }
+
+  is_description = first.key is "my" | "the" | "a" | "an" | "some" | "his" | "her"
+  parts = List.filled_by(@name.size, at => {
+    word = @name[at]
+    if is_description {
+      if at == 0 { word.key } else { word.typed }
+    } else if word.key is "the" | "of" {
+      word.key
+    } else {
+      capitalized(word.typed)
+    }
+  })
+
+  @phrase.names.push(parts.join(" "))
+  @name.clear()
+}
+
+fn set_time(edit slot: Minute?, value: Int) {
+  if slot is not none { fail Puzzle.two_times }
+  slot = Minute.of(value) else fail Puzzle.outside_night
+}
+
+fn Parser.read_time(edit self) -> Bool {
+  marker = @key()
+  is_start = marker is "from" | "since" | "between"
+  is_end = marker is "until" | "till" | "til" | "to" | "-"
+    or marker == "and" and @words.any(word => word.key == "between")
+  is_vague = marker is "before" | "after" | "around" | "about" | "by" | "roughly"
+  is_marked = is_start or is_end or is_vague or marker == "at"
+
+  reading = time_at(@words, if is_marked { @position + 1 } else { @position }) else return false
+  stands_alone = (is_marked or @is_between_parts()) and ends_name(key_at(@words, reading.end))
+  if reading.may_be_name and not stands_alone { return false }
+  if is_vague { fail Puzzle.vague }
+
+  edit slot = if is_start { @phrase.from } else if is_end { @phrase.until } else { @phrase.at }
+  set_time(edit slot, reading.value)
+  @position = reading.end
+  true
+}
+
+fn Parser.read_duration(edit self) -> Bool {
+  reading =
+    duration_at(@words, if @key() == "for" { @position + 1 } else { @position }) else return false
+  if @phrase.duration is not none { fail Puzzle.two_times }
+  @phrase.duration = reading.value
+  @position = reading.end
+  true
+}
+
+fn Parser.read_idiom(edit self) -> Bool {
+  (text, idiom) =
+    idioms.first_where(((text, _)) => spells(@words, @position, text)) else return false
+  match idiom {
+    :sea => @phrase.is_at_sea = true
+    :all_night => {
+      set_time(edit @phrase.from, dusk)
+      set_time(edit @phrase.until, dawn)
+    }
+    :nobody_else => @phrase.is_everyone = true
+    :only => @says_only = true
+    :company => @is_naming = true
+    :hedge => fail Puzzle.hedged
+    :filler => {}
+  }
+
+  @position += text.words().count()
+  true
+}
+
+// A harbor can be cut to its first three letters or more, where that can't be part of a name.
+fn Parser.read_harbor(edit self) -> Bool {
+  if @is_naming and @key(-1) == "of" { return false }  // as in "the vicar of Culver"
+  may_be_short = @key().size >= 3 and @is_between_parts() and ends_name(@key(1))
+  short = Harbor.all.first_where(each => may_be_short and each.name.starts_with(@key()))
+  harbor = harbor_named(@key()) else short else return false
+  if @key(-1) is "near" | "off" | "outside" and not @phrase.is_at_sea { fail Puzzle.vague }
+
+  if is_preposition(@key(-1)) and @setting.last()?.key == @key(-1) { _ = @setting.pop() }
+  @harbors.push_unique(harbor)
+  @position += if @key(1) is "harbor" | "harbour" { 2 } else { 1 }
+  true
+}
+
+fn Parser.read_plain_word(edit self) {
+  word = @words[@position]
+  @position += 1
+  if @is_naming and word.key is "and" | "," | "-" { return @end_name() }
+  if @is_naming and (is_preposition(word.key) or is_activity(word.key)) {
+    @end_name()
+    @is_naming = false
+  }
+
+  if @is_naming { @name.push(word) } else if word.key is not ("," | "-") { @setting.push(word) }
+}
+
+// Returns the setting without the small words that joined it to the rest of the phrase.
+fn trimmed(setting: [Word]) -> Text? {
+  last = try setting.find_last_where(
+    word => not is_preposition(word.key) and word.key is not ("and" | "of")
+  )
+  first = try setting.find_where(word => word.key is not ("at" | "and"))
+  setting[first..=last].map(word => word.typed).join(" ")
+}
+
+// If `expects_names`, words are taken for people's names until one says otherwise.
+pub fn parse(text: Str, expects_names: Bool) -> Phrase {
+  var parser = Parser { words: split(text), is_naming: expects_names }
+  while parser.position < parser.words.size {
+    if parser.read_time() or parser.read_duration() or parser.read_idiom() or parser.read_harbor() {
+      parser.end_name()
+    } else {
+      parser.read_plain_word()
+    }
+  }
+
+  parser.end_name()
+  var phrase = take parser.phrase
+  phrase.setting = trimmed(parser.setting)
+  if parser.says_only and not phrase.names.is_empty() { phrase.is_everyone = true }
+
+  // Someone who is "rowing from Culver to Dunlin" is in neither.
+  if not phrase.is_at_sea {
+    if parser.harbors.size > 1 { fail Puzzle.two_harbors }
+    phrase.harbor = parser.harbors.first()
+  }
+
+  phrase
+}
+
+// Returns whether the answer starts with a yes or a no, or none if it's neither.
+pub fn agreement(text: Str) -> Bool? {
+  match key_at(split(text), 0) {
+    "yes" | "y" | "aye" | "yeah" | "yep" | "correct" | "indeed" => true
+    "no" | "n" | "nay" | "nope" | "never" | "wrong" => false
+    else => none
+  }
+}

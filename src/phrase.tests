@@ -1,0 +1,84 @@
+fn place(text: Str) -> Phrase { parse(text, expects_names: false) }
+
+fn people(text: Str) -> Phrase { parse(text, expects_names: true) }
+
+test "a whole scene can come in one phrase" {
+  expect place(
+    "I was playing cards at the Rose and Crown in Culver from 11 until half past 12, with old tom and my aunt"
+  )
+    == Phrase {
+      harbor: :culver,
+      setting: "playing cards at the Rose and Crown",
+      from: 120,
+      until: 210,
+      names: ["Old Tom", "my aunt"],
+    }
+
+  expect place("with Ann at Dunlin for an hour")
+    == Phrase { harbor: :dunlin, duration: 60, names: ["Ann"] }
+}
+
+test "a harbor may be shortened, but not inside another name" {
+  expect place(each("Eelmouth", "at EELMOUTH harbour.", "eel", "in eelm"))
+    == Phrase { harbor: :eelmouth }
+  expect place("the eel shop") == Phrase { setting: "the eel shop" }
+  expect people("Ash") == Phrase { names: ["Ash"] }
+  expect people("the vicar of Culver") == Phrase { names: ["the vicar of Culver"] }
+}
+
+test "ranges of time" {
+  expect place(each("from ten to one", "between 10 and 1", "since 10pm, till 1am"))
+    == Phrase { from: 60, until: 240 }
+  expect place(each("10-1", "10 to 1", "10pm-1am")) == Phrase { at: 60, until: 240 }
+  expect place("until ten to one") == Phrase { until: 230 }
+  expect place("all night") == Phrase { from: dusk, until: dawn }
+}
+
+test "a number or a time of day can be part of a name" {
+  expect place("at Three Tuns at three") == Phrase { setting: "Three Tuns", at: 360 }
+  expect place("pier 3") == Phrase { setting: "pier 3" }
+  expect people("Dawn, Two Fingers and one-eyed Pete until dawn")
+    == Phrase { names: ["Dawn", "Two Fingers", "One-eyed Pete"], until: dawn }
+}
+
+test "saying that nobody else was there" {
+  expect people(each("alone", "nobody", "no one", "just me", "I was on my own"))
+    == Phrase { is_everyone: true }
+  expect place(
+    each("alone with Tom", "with nobody but Tom", "only with Tom", "with Tom and no one else")
+  ) == Phrase { names: ["Tom"], is_everyone: true }
+  expect place("just fishing") == Phrase { setting: "fishing" }
+}
+
+test "rowing to a harbor isn't being there" {
+  phrase = place(each("at sea", "rowing from Culver to Dunlin", "adrift off Fulmar"))
+  expect phrase.is_at_sea and phrase.harbor is none
+  expect not place("at the Sea Dog").is_at_sea
+}
+
+test "he won't guess at a hedge, a denial or a vague time" {
+  expect place(
+    each("not at Culver", "I wasn't at Culver", "Culver or Dunlin", "Culver without Tom")
+  ) fails :hedged
+  expect place(each("before 11", "around midnight", "near Culver")) fails :vague
+  expect place("until 7") fails :outside_night
+  expect place("Culver then Dunlin") fails :two_harbors
+  expect place("at 11, at 12") fails :two_times
+  expect people("with him") fails :pronoun
+}
+
+test "yes and no" {
+  expect agreement("Aye, I was") == true and agreement("no.") == false
+  expect agreement(each("", "Culver", "nobody")) is none
+}
+
+const vocabulary: List<Text> = [
+  "at", "from", "until", "to", "for", "and", "with", "of", "the", ",", "-", "half", "past", "ten",
+  "11:30", "9999", "hours", "a", "culver", "cul", "Tom", "alone", "rowing", "between", "dawn", "é",
+]
+
+test "no jumble of words makes it panic" (choices: List<u8>, noise: Text, expects_names: Bool) {
+  jumble = choices.map(choice => vocabulary[choice % vocabulary.size]).join(" ")
+  phrase = parse(each(jumble, noise), expects_names) catch _ { return }
+  expect phrase.names.all(name => not name.is_empty()) and phrase.setting != ""
+}
