@@ -1,0 +1,143 @@
+// A statement that's still being made. A question leaves blanks in it, and answers fill them.
+import ./cast
+import ./chart { Harbor }
+import ./facts { Company, Fact, Whereabouts }
+import ./notebook { Entry }
+import ./phrase { Phrase, Puzzle, agreement, parse }
+import ./times { Minute, Span, clock }
+
+// `hint` is what the officer says to an answer that tells him nothing new.
+pub table Blank | hint: Str                                   | example: Str {
+  place         | "Name a harbor on the chart."               | "a harbor, or a place that you make up"
+  setting       | "Name the place. Any place."                | "the Drowned Rat, my aunt's loft…"
+  time          | "Give me a time."                           | "11:30, half past one, from 2 until 3…"
+  end           | "Give me a time."                           | "until 1:15, for half an hour…"
+  company       | "Give me names, or say you were alone."     | "Old Tom and the vicar, alone…"
+  witness       | "An alibi needs a witness. Give me a name." | "Old Tom and the vicar…"
+  agreement     | "Yes or no."                                | "yes or no"
+}
+
+pub type Place = harbor(Harbor) | sea
+
+pub data Draft {
+  wants: List<Blank>,  // What he asks for, in order. It must cover a missing place or time.
+  subject: Text? = none,  // Who it's about, if not you.
+  asked_minute: Minute? = none,  // The span has to cover this.
+  allows_sea: Bool = false,
+  place: Place? = none,
+  setting: Text? = none,
+  span: Span? = none,
+  has_end: Bool = false,
+  company: Company = Company {},
+  agrees: Bool? = none,
+}
+
+// An answer that he can't use. It changes nothing, and the player tries again.
+pub data Objection { reply: Text }
+
+fn Draft.is_filled(self, blank: Blank) -> Bool {
+  // He can't check anything that happened on open water, so he doesn't ask.
+  if @place == :sea { return true }
+  match blank {
+    :place => @place is not none
+    :setting => @setting is not none
+    :time => @span is not none
+    :end => @has_end
+    :company => @company.is_everyone or not @company.names.is_empty()
+    :witness => not @company.names.is_empty()
+    :agreement => @agrees is not none
+  }
+}
+
+pub fn Draft.next_blank(self) -> Blank? { @wants.first_where(blank => not @is_filled(blank)) }
+
+// Returns what the draft says so far, once it has a place and a time.
+pub fn Draft.entry(self, question: Int) -> Entry? {
+  whereabouts: Whereabouts = match try @place {
+    :sea => :at_sea
+    :harbor(harbor) if @agrees == false => :not_at(harbor)
+    :harbor(harbor) => if @subject is some(name) {
+      :other_at(name, harbor)
+    } else {
+      :ashore(harbor, @company)
+    }
+  }
+
+  setting = if whereabouts is :at_sea { none } else { @setting }
+  Entry { source: :answer(question), fact: Fact { span: try @span, whereabouts }, setting }
+}
+
+fn Draft.take_place(edit self, said: Phrase) {
+  if said.is_at_sea {
+    if not @allows_sea { fail Objection { reply: "A harbor, please. Not the sea." } }
+    @place = :sea
+  }
+
+  if said.harbor is some(harbor) { @place = :harbor(harbor) }
+}
+
+fn Draft.take_times(edit self, said: Phrase, blank: Blank) {
+  // A bare time says when a stay ended, if that's what he asked, and otherwise when it was.
+  is_bare_end = blank is :end and said.from is none and said.until is none and said.duration is none
+  start: Minute? = if is_bare_end { none } else { said.from else said.at }
+  end = if is_bare_end { said.at } else { said.until }
+  if start is none and end is none and said.duration is none { return }
+
+  from = start else @span?.from else end else fail Objection { reply: "Starting when?" }
+  until = if said.duration is some(minutes) and end is none {
+    Minute.of(from + minutes) else fail Puzzle.outside_night
+  } else {
+    end else max(from, if said.from is not none { @span?.until else from } else { from })
+  }
+
+  if until < from {
+    fail Objection { reply: "That would end before it began, at {clock(from)}." }
+  }
+
+  span = Span { from, until }
+  if @asked_minute is some(asked) and not span.covers(asked) {
+    fail Objection { reply: "I'm asking about {clock(asked)}." }
+  }
+
+  @span = span
+  @has_end = end is not none or said.duration is not none
+}
+
+fn Draft.take_company(edit self, said: Phrase, is_asked: Bool, known: [Text]) {
+  for name in said.names {
+    @company.names.push_unique(cast.identify(name, known + @company.names))
+  }
+
+  // He asks for everyone, so that's what an answer to him lists. Names that come unasked may not
+  // be.
+  if said.is_everyone or is_asked and not said.names.is_empty() { @company.is_everyone = true }
+  if @wants.has(:witness) and @company.is_everyone and @company.names.is_empty() {
+    fail Objection { reply: Blank.witness.hint }
+  }
+}
+
+fn Draft.take_answer(edit self, text: Str, blank: Blank, known: [Text]) {
+  if blank is :agreement {
+    @agrees = agreement(text)
+    return
+  }
+
+  asks_names = blank is :company | :witness
+  said = parse(text, expects_names: asks_names)
+  @take_place(said)
+  @take_times(said, blank)
+  if @subject is none { @take_company(said, asks_names, known) }
+  if @setting is none and blank is :place | :setting { @setting = said.setting }
+}
+
+// Returns the draft with this answer in it. `known` has the names that he has heard.
+pub fn Draft.with_answer(self, text: Str, known: [Text]) -> Draft {
+  blank = @next_blank() else panic("a finished draft was given an answer")
+  var answered = copy self
+  answered.take_answer(text, blank, known) catch Puzzle(puzzle) {
+    fail Objection { reply: puzzle.reply }
+  }
+
+  if answered == self { fail Objection { reply: blank.hint } }
+  answered
+}

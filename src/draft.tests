@@ -1,0 +1,66 @@
+import ./wording { sentence }
+
+// "Where were you at 11pm?"
+fn scene(last: Blank = :company) -> Draft {
+  Draft { wants: [:place, :end, last], asked_minute: 120, span: Span.at(120), allows_sea: true }
+}
+
+// Returns the finished statement, the blank that he'd ask about next, or his objection.
+fn after(take draft: Draft, answers: [Str]) -> Text {
+  for answer in answers {
+    draft = draft.with_answer(answer, ["Old Tom"]) catch e { return e.reply }
+  }
+
+  if draft.next_blank() is some(blank) { return "asks {blank.name}" }
+  sentence(draft.entry(1) else panic("a finished draft has no entry"))
+}
+
+test "he asks for what's missing, one thing at a time" {
+  expect after(scene(), ["the Drowned Rat"]) == "asks place"
+  expect after(scene(), ["the Drowned Rat", "Culver"]) == "asks end"
+  expect after(scene(), ["the Drowned Rat", "Culver", "I left at midnight"]) == "asks company"
+  expect after(scene(), ["the Drowned Rat", "Culver", "I left at midnight", "tom, Ann and ann"])
+    == "I was at Culver (the Drowned Rat) from 11:00pm until 12:00am, with Old Tom and Ann and nobody else."
+}
+
+test "names that come unasked needn't be everyone" {
+  expect after(scene(), ["Culver with Ann for 20 minutes"])
+    == "I was at Culver from 11:00pm until 11:20pm, with Ann."
+}
+
+test "a stay can start earlier, but has to cover the minute that he asked about" {
+  expect after(scene(), ["Culver since 10", "11:30", "alone"])
+    == "I was at Culver from 10:00pm until 11:30pm, alone."
+  expect after(scene(), ["Culver", "11", "alone"]) == "I was at Culver at 11:00pm, alone."
+  expect after(scene(), [each("Culver at 11:30", "Culver from 9 to 10")])
+    == "I'm asking about 11:00pm."
+  expect after(scene(), ["Culver", "10:30"]) == "That would end before it began, at 11:00pm."
+  expect after(scene(), ["Culver", "for 7 hours"]) == "The night ran from 9pm until 5am."
+}
+
+test "the sea needs no details, and isn't always an answer" {
+  expect after(scene(), ["rowing to Culver with Ann"]) == "I was at sea at 11:00pm."
+  expect after(Draft { ..scene(), allows_sea: false }, ["at sea"])
+    == "A harbor, please. Not the sea."
+}
+
+test "an alibi needs a witness" {
+  expect after(scene(:witness), ["Culver until 12", "nobody"]) == Blank.witness.hint
+}
+
+test "an answer that adds nothing gets a hint" {
+  expect after(scene(), [each("", "...", "I was")]) == Blank.place.hint
+  expect after(scene(), ["Culver", "ages"]) == Blank.end.hint
+}
+
+test "a statement about someone else" {
+  other = Draft { ..scene(), wants: [:place], subject: "Old Tom", allows_sea: false }
+  expect after(other, ["with me at Dunlin"]) == "Old Tom was at Dunlin at 11:00pm."
+}
+
+test "a leading question" {
+  leading = Draft { wants: [:agreement], place: :harbor(:culver), span: Span.at(120) }
+  expect after(leading, ["yes"]) == "I was at Culver at 11:00pm."
+  expect after(leading, ["no"]) == "I was not at Culver at 11:00pm."
+  expect after(leading, ["perhaps"]) == "Yes or no."
+}
