@@ -8,8 +8,16 @@ import ./times { Minute, Span, dawn, dusk }
 // A stay in one harbor, and what you did there.
 pub data Stop { harbor: Harbor, span: Span, note: Text }
 
-// `landing` is one of the stops. `evidence` is in order of time.
-pub data RealNight { stops: List<Stop>, landing: Stop, cheese: Text, evidence: List<Entry> }
+// `landing` is one of the stops. `evidence` is in order of time, and includes the two sightings
+// that he asks about.
+pub data RealNight {
+  stops: List<Stop>,
+  landing: Stop,
+  cheese: Text,
+  evidence: List<Entry>,
+  early_sighting: Entry,
+  late_sighting: Entry,
+}
 
 const cheeses: List<Text> = ["Stilton", "Gruyère", "Roquefort", "Gouda", "Camembert", "Limburger"]
 const mates: List<Text> = ["Marta", "Silas", "Wren", "Osk", "Hetty", "Jory"]
@@ -86,15 +94,17 @@ pub fn RealNight.new(edit rng: Rng) -> RealNight {
     whereabouts: :other_at(mate, landing.harbor),
   }
 
+  early_sighting = sighting(seen_by[0], early.harbor, middle(early.span), [mate])
+  late_sighting = sighting(seen_by[2], late.harbor, middle(late.span))
   evidence: List<Entry> = [
     sighting("the harbor watch", route[0], dusk),
-    sighting(seen_by[0], early.harbor, middle(early.span), [mate]),
+    early_sighting,
     Entry { source: :witness(seen_by[1]), fact: mate_at_landing },
-    sighting(seen_by[2], late.harbor, middle(late.span)),
+    late_sighting,
     sighting("the harbor watch", route[0], dawn),
   ]
 
-  RealNight { stops, landing, cheese, evidence }
+  RealNight { stops, landing, cheese, evidence, early_sighting, late_sighting }
 }
 
 // The one lie that you've told before the interview starts.

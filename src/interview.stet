@@ -1,0 +1,104 @@
+// One interview, from the first question to the verdict.
+import random { Rng }
+import ./cast
+import ./draft { Draft }
+import ./nights { can_both_be_true }
+import ./notebook { Clash, Entry, Notebook, can_all_be_true }
+import ./questions { Question, agenda }
+import ./smuggling { RealNight }
+
+pub type Stage =
+  | asking(Question, Draft)  // The question as he put it, and the statement so far.
+  | accused(Clash)
+  | cleared
+
+pub type Speaker = officer | player | narrator
+
+// Something that was said during the question with this number.
+pub data Line { question: Int, speaker: Speaker, text: Text }
+
+// `number` is the current question's, from 1.
+pub type Interview {
+  pub readonly real: RealNight,
+  pub readonly book: Notebook,
+  pub readonly stage: Stage,
+  pub readonly number: Int,
+  pub readonly transcript: List<Line>,
+  rng: Rng,
+}
+  // Nobody is accused over a story that could be true, or over something that isn't in the book.
+  claim if @stage is :accused(clash) {
+    @book.entries.has(clash.earlier) and not can_both_be_true(clash.earlier.fact, clash.later.fact)
+  }
+
+// The same seed and the same answers always give the same interview.
+pub fn Interview.new(seed: Int) -> Interview {
+  var rng = random.new(seed)
+  real = RealNight.new(edit rng)
+  book = real.opening_notebook()
+  first = questions.ask(agenda[0], real, book.entries, edit rng)
+  transcript: List<Line> = [Line { question: 1, speaker: :officer, text: first.prompt }]
+  Interview { real, book, stage: :asking(first, first.draft), number: 1, transcript, rng }
+}
+
+fn Interview.say(edit self, speaker: Speaker, text: Str) {
+  @transcript.push(Line { question: @number, speaker, text })
+}
+
+fn Interview.move_on(edit self) {
+  angle = agenda.get(@number) else {
+    @stage = :cleared
+    return
+  }
+
+  question = questions.ask(angle, @real, @book.entries, edit @rng)
+  @number += 1
+  @stage = :asking(question, question.draft)
+  @say(:officer, question.prompt)
+}
+
+fn Interview.record(edit self, entry: Entry) {
+  require @stage is :asking(_, _)
+  claim (@stage is :accused(_)) == not can_all_be_true(old @book.entries + [entry])
+  claim if @stage is :accused(clash) {
+    clash.later == entry
+  } else {
+    @book.entries == old @book.entries + [entry]
+  }
+
+  if @book.write(entry) is some(clash) {
+    @stage = :accused(clash)
+  } else {
+    @say(:narrator, "He writes it down.")
+    @move_on()
+  }
+}
+
+// Returns the statement as it would stand after this answer, or fails with his objection.
+pub fn Interview.preview(self, text: Str) -> Draft {
+  :asking(_, current) = @stage else panic("an answer came after the verdict")
+  current.with_answer(text, cast.names_in(@book.entries))
+}
+
+pub fn Interview.answer(edit self, text: Str) {
+  claim if fails { identical(self, old self) }
+
+  :asking(question, _) = @stage else panic("an answer came after the verdict")
+  answered = @preview(text)
+  @stage = :asking(question, answered)
+  @say(:player, text)
+  if answered.next_blank() is some(blank) {
+    @say(:officer, questions.follow_up(answered, blank))
+  } else {
+    @record(answered.entry(@number) else panic("a question didn't ask for a place and a time"))
+  }
+}
+
+// Takes back the answers to the current question, none of which is in the notebook yet.
+pub fn Interview.start_over(edit self) {
+  :asking(question, current) = copy @stage else return
+  if current == question.draft { return }
+  @stage = :asking(question, question.draft)
+  @say(:narrator, "You ask to start that again.")
+  @say(:officer, question.prompt)
+}
