@@ -32,6 +32,13 @@ pub data Draft {
   agrees: Bool? = none,
 }
 
+// `prompt` asks for the draft's first blank.
+pub data Question { prompt: Text, draft: Draft }
+
+pub fn Draft.about(minute: Minute, wants: [Blank]) -> Draft {
+  Draft { wants, asked_minute: minute, span: Span.at(minute) }
+}
+
 // An answer that he can't use. It changes nothing, and the player tries again.
 pub data Objection { reply: Text }
 

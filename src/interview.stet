@@ -1,10 +1,10 @@
 // One interview, from the first question to the verdict.
 import random { Rng }
 import ./cast
-import ./draft { Draft }
+import ./draft { Draft, Question }
 import ./nights { can_both_be_true }
 import ./notebook { Clash, Entry, Notebook, can_all_be_true }
-import ./questions { Question, agenda }
+import ./questions { agenda }
 import ./smuggling { RealNight }
 
 pub type Stage =
@@ -36,7 +36,7 @@ pub fn Interview.new(seed: Int) -> Interview {
   var rng = random.new(seed)
   real = RealNight.new(edit rng)
   book = real.opening_notebook()
-  first = questions.ask(agenda[0], real, book.entries, edit rng)
+  first = questions.ask(1, real, book.entries, edit rng)
   transcript: List<Line> = [Line { question: 1, speaker: :officer, text: first.prompt }]
   Interview { real, book, stage: :asking(first, first.draft), number: 1, transcript, rng }
 }
@@ -46,13 +46,13 @@ fn Interview.say(edit self, speaker: Speaker, text: Str) {
 }
 
 fn Interview.move_on(edit self) {
-  angle = agenda.get(@number) else {
+  if @number == agenda.size {
     @stage = :cleared
     return
   }
 
-  question = questions.ask(angle, @real, @book.entries, edit @rng)
   @number += 1
+  question = questions.ask(@number, @real, @book.entries, edit @rng)
   @stage = :asking(question, question.draft)
   @say(:officer, question.prompt)
 }

@@ -1,5 +1,6 @@
 import ./chart { Harbor }
 import ./liar { Liar }
+import ./times { clock }
 
 fn alibi_harbor(game: Interview) -> Harbor {
   Harbor.all.first_where(harbor => harbor != game.real.landing.harbor)
@@ -34,4 +35,92 @@ test "an answer can be taken back until it's written down" {
   game.start_over()
   game.answer("{alibi_harbor(game).title} for 5 minutes with Tom")
   expect game.number == 2
+}
+
+// Returns an answer that's at odds with the liar's own story, if the blank is one that can trap.
+fn slip(liar: Liar, game: Interview) -> Text? {
+  :asking(_, draft) = game.stage else return none
+  usual = liar.reply(game)
+  match try draft.next_blank() {
+    :place => if usual == "Culver" { "Dunlin" } else { "Culver" }
+    :company => "a stranger"
+    :agreement => if usual == "yes" { "no" } else { "yes" }
+    else => none
+  }
+}
+
+test "a slip is caught at once, from every angle" {
+  for at, angle in agenda {
+    if angle is not (:again(_) | :alibi_again) { continue }
+    for seed in 0..20 {
+      var game = Interview.new(seed)
+      liar = Liar.new(game.real, seed)
+      liar.play(edit game, stop_at: at + 1)
+      while slip(liar, game) is none { game.answer(liar.reply(game)) }
+      game.answer(slip(liar, game) else panic("there was a slip to make"))
+      liar.play(edit game)
+      expect game.stage is :accused(clash) and clash.later.source == :answer(at + 1)
+    }
+  }
+}
+
+const loose_answers: List<Text> = [
+  "Ashwick", "Brackby", "Culver", "Dunlin", "Eelmouth", "Fulmar", "at sea", "the inn", "Tom",
+  "Ann and Tom", "alone", "yes", "no", "for 0 minutes", "for 7 minutes", "for an hour", "since 11",
+  "until 5", "1:03", "at sea until 4:59",
+]
+
+// Returns short answers that would get the current question into the notebook, if there are any.
+fn safe_answers(game: Interview) -> List<Text>? {
+  :asking(_, draft) = game.stage else return none
+  minute = draft.span?.from
+  at_that_minute =
+    game.book.entries.filter(entry => minute is some(asked) and entry.fact.span.covers(asked))
+  company = cast.names_in(at_that_minute.filter(entry => entry.fact.whereabouts is :ashore(_, _)))
+  replies: List<Text> = match draft.next_blank() else panic("nothing was asked") {
+    :place => Harbor.all.map(harbor => "{harbor.title}") + ["at sea"]
+    :setting => ["the inn"]
+    :time => game.book.entries.map(entry => clock(entry.fact.span.from))
+    :end => ["for 0 minutes"]
+    :company | :witness => [company.join(", "), "alone", "Zed"]
+    :agreement => ["yes", "no"]
+  }
+
+  for reply in replies {
+    var next = copy game
+    next.answer(reply) catch _ { continue }
+    if next.number > game.number or next.stage is :cleared { return [reply] }
+    if safe_answers(next) is some(rest) { return [reply] + rest }
+  }
+
+  none
+}
+
+// Returns the interview one question on, if random answers get there without an accusation.
+fn after_random_answers(game: Interview, edit rng: Rng) -> Interview? {
+  var next = copy game
+  for _ in 0..30 {
+    next.answer(loose_answers[rng.below(loose_answers.size)]) catch _ {}
+    if next.stage is :accused(_) { next = game }
+    if next.number > game.number or next.stage is :cleared { return next }
+  }
+
+  none
+}
+
+test "however odd the story so far, the next question has a safe answer" {
+  set_time_limit(120s)
+  for seed in 0..150 {
+    var game = Interview.new(seed), rng = random.new(seed)
+    while game.stage is :asking(_, _) {
+      answers = safe_answers(game) else panic("night {seed} has no way past question {game.number}")
+      if after_random_answers(game, edit rng) is some(next) {
+        game = next
+      } else {
+        for answer in answers { game.answer(answer) }
+      }
+    }
+
+    expect game.stage is :cleared
+  }
 }

@@ -1,32 +1,47 @@
 // What the officer asks, and in what order.
 import random { Rng }
-import ./draft { Blank, Draft }
+import ./draft { Blank, Draft, Question }
 import ./notebook { Entry }
+import ./recall
 import ./smuggling { RealNight, middle, time_step }
 import ./times { Minute, Span, clock, dawn, dusk }
-import ./wording { sentence }
-
-// `prompt` asks for the draft's first blank.
-pub data Question { prompt: Text, draft: Draft }
+import ./wording { pick, sentence }
 
 pub type Angle =
   | alibi  // Where were you during the landing?
+  | alibi_again
   | early_sighting
   | late_sighting
   | gap  // Where were you at a time that you haven't accounted for?
+  | again(recall.Angle)
 
-pub const agenda: List<Angle> = [:alibi, :early_sighting, :gap, :late_sighting, :gap, :gap]
-
-fn pick(choices: [Text], edit rng: Rng) -> Text { choices[rng.below(choices.size)] }
-
-fn about(minute: Minute, wants: [Blank]) -> Draft {
-  Draft { wants, asked_minute: minute, span: Span.at(minute) }
-}
+pub const agenda: List<Angle> = [
+  :alibi,
+  :early_sighting,
+  :gap,
+  :late_sighting,
+  :again(:harbor_again),
+  :gap,
+  :again(:company_again),
+  :again(:companions_harbor),
+  :gap,
+  :again(:leading),
+  :again(:harbor_again),
+  :again(:companions_time),
+  :again(:company_again),
+  :alibi_again,
+]
 
 fn alibi(real: RealNight) -> Question {
   minute = middle(real.landing.span)
   prompt = "Forty wheels of {real.cheese} came ashore at {real.landing.harbor.title}, and you swear you weren't there. So where were you at {clock(minute)}?"
-  Question { prompt, draft: about(minute, [:place, :end, :witness]) }
+  Question { prompt, draft: Draft.about(minute, [:place, :end, :witness]) }
+}
+
+fn alibi_again(real: RealNight) -> Question {
+  minute = middle(real.landing.span)
+  prompt = "That's all. Oh, one more thing. At {clock(minute)}, as the {real.cheese} came ashore, who was with you? Name everyone."
+  Question { prompt, draft: Draft.about(minute, [:company, :place]) }
 }
 
 fn sighting(seen: Entry, edit rng: Rng) -> Question {
@@ -35,7 +50,7 @@ fn sighting(seen: Entry, edit rng: Rng) -> Question {
     ["Whereabouts did you go?", "What door were you knocking at?", "What place keeps such hours?"],
     edit rng,
   )
-  draft = about(seen.fact.span.from, [:setting, :end, :company])
+  draft = Draft.about(seen.fact.span.from, [:setting, :end, :company])
   Question { prompt: "{sentence(seen)} {ask}", draft: Draft { ..draft, place: :harbor(harbor) } }
 }
 
@@ -63,16 +78,25 @@ fn gap(minute: Minute, edit rng: Rng) -> Question {
     ],
     edit rng,
   )
-  Question { prompt, draft: Draft { ..about(minute, [:place, :end, :company]), allows_sea: true } }
+  Question {
+    prompt,
+    draft: Draft { ..Draft.about(minute, [:place, :end, :company]), allows_sea: true },
+  }
 }
 
-// `entries` is the notebook so far.
-pub fn ask(angle: Angle, real: RealNight, entries: [Entry], edit rng: Rng) -> Question {
-  match angle {
+// Returns the question with this number, from 1. `entries` is the notebook so far.
+pub fn ask(number: Int, real: RealNight, entries: [Entry], edit rng: Rng) -> Question {
+  match agenda[number - 1] {
     :alibi => alibi(real)
     :early_sighting => sighting(real.early_sighting, edit rng)
     :late_sighting => sighting(real.late_sighting, edit rng)
-    :gap => gap(least_explained_minute(entries) else middle(real.landing.span), edit rng)
+    :gap => {
+      minute =
+        least_explained_minute(entries) else return recall.ask(:leading, number, entries, edit rng)
+      gap(minute, edit rng)
+    }
+    :again(angle) => recall.ask(angle, number, entries, edit rng)
+    :alibi_again => alibi_again(real)
   }
 }
 

@@ -1,9 +1,12 @@
 // Puts the notebook's entries, and the clashes between them, into words.
+import random { Rng }
 import unicode
 import ./chart { rowing_minutes }
 import ./facts { Company }
 import ./notebook { Clash, Entry }
 import ./times { Span, clock }
+
+pub fn pick(choices: [Text], edit rng: Rng) -> Text { choices[rng.below(choices.size)] }
 
 pub fn capitalized(text: Str) -> Text {
   first = text.chars.first() else return ""
