@@ -1,6 +1,7 @@
 // Draws the chart of the bay, and the table of rowing times.
 import extra/tui { Frame, Style }
 import ./chart { Harbor, rowing_minutes }
+import ./palette { muted, plain, strong }
 
 pub const width = 38
 pub const height = 11
@@ -8,27 +9,26 @@ pub const table_height = 7
 
 const coast: List<Text> = [
   "░░░░░░░░░░░░░░░░░░░░░░░░░░░░░░░░░░░░░░",
-  "░░░░░░░░░░░░░░       ░░░░░░░░░░░░░░░░░",
-  "░░░░░░░░░                       ░░░░░░",
+  "░░░░░░░░░░░░░░░░   ░░░░░░░░░░░░░░░░░░░",
+  "░░░░░░░░░░░░           ░░░░     ░░░░░░",
   "░░░░░                             ░░░░",
   "░░                                 ░░░",
+  "                                    ░░",
   "                                   ░░░",
   "                                  ░░░░",
-  "                                  ░░░░",
-  "  ░░░░                      ░░░░░░░░░░",
-  " ░░░░░░░░░░             ░░░░░░░░░░░░░░",
-  "   ░░░░░      ░░░░░░░░░░░░░░░░░░░░░░░░",
+  "  ░░░░                       ░░░░░░░░░",
+  "░░░░░░░░░░░░          ░░░░░░░░░░░░░░░░",
+  "  ░░░░░░░      ░░░░░░░░░░░░░░░░░░░░░░░",
 ]
 
-const waves = [(2, 6), (13, 4), (23, 3), (18, 6), (27, 5), (12, 9)]
+const waves = [(2, 6), (13, 4), (23, 3), (18, 6), (27, 5), (13, 9)]
 
 const land = Style { color: :green, dim: true }
 const water = Style { color: :blue }
-const muted = Style { dim: true }
 
 // Where each harbor's name starts. The names lie on land, clear of every crossing.
 table label_cell(harbor: Harbor) -> (Int, Int) {
-  :ashwick  => (0, 2)
+  :ashwick  => (1, 2)
   :brackby  => (13, 0)
   :culver   => (28, 1)
   :dunlin   => (29, 8)
@@ -41,19 +41,19 @@ pub fn draw_bay(edit frame: Frame) {
   for (column, row) in waves { frame.put(column, row, "~", water) }
   for harbor in Harbor.all {
     (column, row) = label_cell(harbor)
-    frame.put(column, row, " {harbor.title} ", Style { bold: true })
-    frame.put(harbor.column, harbor.row, "o", Style { bold: true })
+    frame.put(column, row, " {harbor.title} ", strong)
+    frame.put(harbor.column, harbor.row, "●", strong)
   }
 }
 
-pub fn draw_rowing_table(edit frame: Frame) {
-  frame.put(1, 0, "Minutes' row", muted)
+pub fn draw_rowing_table(edit frame: Frame, top: Int) {
+  frame.put(1, top, "Minutes' row", muted)
   for index, from in Harbor.all {
-    frame.put(14 + 4 * index, 0, from.title.first_bytes(3), muted)
-    frame.put(1, 1 + index, from.title, Style {})
+    frame.put(14 + 4 * index, top, from.title.first_bytes(3), muted)
+    frame.put(1, top + 1 + index, from.title, plain)
     for column, to in Harbor.all {
       cell = if from == to { "  ·" } else { "{rowing_minutes(from, to)}".pad_start(3) }
-      frame.put(14 + 4 * column, 1 + index, cell, Style { dim: from == to })
+      frame.put(14 + 4 * column, top + 1 + index, cell, Style { dim: from == to })
     }
   }
 }

@@ -11,7 +11,7 @@ pub table Blank | hint: Str                                   | example: Str {
   place         | "Name a harbor on the chart."               | "a harbor, or a place that you make up"
   setting       | "Name the place. Any place."                | "the Drowned Rat, my aunt's loft…"
   time          | "Give me a time."                           | "11:30, half past one, from 2 until 3…"
-  end           | "Give me a time."                           | "until 1:15, for half an hour…"
+  end           | "Give me a time."                           | "a time, or “for half an hour”"
   company       | "Give me names, or say you were alone."     | "Old Tom and the vicar, alone…"
   witness       | "An alibi needs a witness. Give me a name." | "Old Tom and the vicar…"
   agreement     | "Yes or no."                                | "yes or no"

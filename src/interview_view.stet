@@ -1,0 +1,109 @@
+// The screen on which he asks and you answer.
+import extra/term_ui as ui
+import extra/tui { Frame, Run, Style }
+import ./app { App }
+import ./draft { Blank, Draft }
+import ./interview { Interview, Line }
+import ./notebook { Entry }
+import ./palette { alarm, muted, officer, plain, player, strong }
+import ./recall { questions_in_sight }
+import ./times { clock }
+import ./wording { aside, sentence, when, with_whom }
+
+fn sighting_row(entry: Entry) -> Text {
+  what = match entry.fact.whereabouts {
+    :ashore(harbor, company) => "you at {harbor.title}{with_whom(company)}"
+    :other_at(name, harbor) => "{name} at {harbor.title}"
+    :at_sea | :not_at(_) => panic("a sighting is always in a harbor")
+  }
+
+  "{clock(entry.fact.span.from).pad_start(7)}  {what}"
+}
+
+pub fn evidence(game: Interview) {
+  ui.label("His sightings", style: muted)
+  for entry in game.real.evidence { ui.label(sighting_row(entry)) }
+  landing = game.real.landing
+  ui.label(
+    "Sworn: not at {landing.harbor.title}, {clock(landing.span.from)}–{clock(landing.span.until)}",
+    style: strong,
+  )
+}
+
+fn run_for(line: Line, is_past: Bool) -> Run {
+  match line.speaker {
+    :officer => Run { text: line.text, style: Style { ..officer, dim: is_past } }
+    :player => Run { text: "› {line.text}", style: Style { ..player, dim: is_past } }
+    :narrator => Run { text: line.text, style: Style { italic: true, dim: is_past } }
+  }
+}
+
+// Old answers go out of sight however tall the window is, since remembering them is the game.
+fn draw_transcript(edit frame: Frame, game: Interview) {
+  var rows = List<List<Run>>(), question = 0
+  for line in game.transcript {
+    if line.question < game.number - questions_in_sight { continue }
+    if line.question != question { rows.push([]) }
+    question = line.question
+
+    // His remark on the last answer is still news.
+    is_news = line.speaker is :narrator and line.question == game.number - 1
+    rows.append(
+      tui.wrap([run_for(line, line.question < game.number and not is_news)], frame.columns)
+    )
+  }
+
+  for at, row in rows { frame.put_row(0, frame.rows - rows.size + at, row) }
+}
+
+pub fn conversation(game: Interview) {
+  evidence(game)
+  ui.separator()
+  ui.canvas((edit frame) => draw_transcript(edit frame, game))
+}
+
+// Returns an unfinished statement, with a line for each part that it lacks.
+fn with_blanks(draft: Draft) -> Text {
+  who = if draft.subject is some(name) { "{wording.capitalized(name)} was" } else { "I was" }
+  place = if draft.place is some(:harbor(harbor)) { harbor.title } else { "____" }
+  time = if draft.span is some(span) { when(span) } else { "at ____" }
+  "{who} at {place}{aside(draft.setting)} {time}{with_whom(draft.company)}…"
+}
+
+// Shows how he'll take what's been typed, so that nothing is written down by surprise. It never
+// says whether that would clash.
+fn preview(app: App, current: Draft) -> List<Run> {
+  answered = app.game.preview(app.typed) catch objection {
+    if app.refused == app.typed { return [Run { text: "“{objection.reply}”", style: alarm }] }
+    if not app.typed.is_blank() { return [Run { text: "“{objection.reply}”", style: muted }] }
+    if current.next_blank() == :agreement { return [] }
+    return [Run { text: "So far: {with_blanks(current)}", style: muted }]
+  }
+
+  if answered.next_blank() is none and answered.entry(app.game.number) is some(entry) {
+    return [
+      Run { text: "He'll write: ", style: officer },
+      Run { text: sentence(entry), style: strong },
+    ]
+  }
+
+  [Run { text: "So far: ", style: muted }, Run { text: with_blanks(answered), style: plain }]
+}
+
+pub fn answer_box(edit app: App, current: Draft, columns: Size) {
+  blank: Blank = current.next_blank() else panic("he's waiting on a finished statement")
+  ui.separator()
+
+  // Two rows are kept for the preview, so that the screen doesn't jump as it grows.
+  rows = tui.wrap(preview(app, current), columns)
+  ui.row(() => {
+    ui.label("› ", style: player)
+    if ui.text_input("answer", edit app.typed, placeholder: blank.example) { app.submit() }
+  })
+
+  ui.canvas(height: :fixed(max(2, rows.size)), (edit frame) => {
+    for at, row in rows { frame.put_row(0, at, row) }
+  })
+
+  if ui.is_pressed(:escape, help: "start this answer over") { app.start_over() }
+}
