@@ -5,6 +5,7 @@ import ./draft { Draft, Question }
 import ./nights { can_both_be_true }
 import ./notebook { Clash, Entry, Notebook, can_all_be_true }
 import ./questions { agenda }
+import ./remarks
 import ./smuggling { RealNight }
 
 pub type Stage =
@@ -69,7 +70,8 @@ fn Interview.record(edit self, entry: Entry) {
   if @book.write(entry) is some(clash) {
     @stage = :accused(clash)
   } else {
-    @say(:narrator, "He writes it down.")
+    remark = remarks.remark(entry, @book.entries[..@book.entries.size - 1], edit @rng)
+    @say(:narrator, remark)
     @move_on()
   }
 }
