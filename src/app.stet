@@ -1,5 +1,6 @@
 // The state of the whole program: which screen is up, the interview, and what's being typed.
 import ./interview { Interview }
+import ./times { Minute, dusk }
 
 pub type App {
   pub readonly night: Int,  // The interview's seed.
@@ -10,6 +11,8 @@ pub type App {
   pub readonly refused: Text? = none,
   // A narrow window has room for the conversation or the chart, but not both.
   pub prefers_chart: Bool = false,
+  // How far the closing replay has got.
+  pub replay_minute: Minute = dusk,
 }
 
 pub fn App.new(night: Int, is_briefing: Bool = true) -> App {

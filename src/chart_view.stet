@@ -26,19 +26,22 @@ const waves = [(2, 6), (13, 4), (23, 3), (18, 6), (27, 5), (13, 9)]
 const land = Style { color: :green, dim: true }
 const water = Style { color: :blue }
 
-// Where each harbor's name starts. The names lie on land, clear of every crossing.
+// Where each harbor's name starts.
 table label_cell(harbor: Harbor) -> (Int, Int) {
   :ashwick  => (1, 2)
   :brackby  => (13, 0)
   :culver   => (28, 1)
-  :dunlin   => (29, 8)
+  :dunlin   => (30, 8)
   :eelmouth => (16, 10)
   :fulmar   => (2, 9)
 }
 
-pub fn draw_bay(edit frame: Frame) {
+pub fn draw_coast(edit frame: Frame) {
   for row, line in coast { frame.put(0, row, line, land) }
   for (column, row) in waves { frame.put(column, row, "~", water) }
+}
+
+pub fn draw_harbors(edit frame: Frame) {
   for harbor in Harbor.all {
     (column, row) = label_cell(harbor)
     frame.put(column, row, " {harbor.title} ", strong)

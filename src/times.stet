@@ -23,11 +23,16 @@ pub fn Span.gap_to(self, other: Span) -> Int {
   max(0, max(other.from - @until, @from - other.until))
 }
 
-// Returns a time as a clock shows it, such as "11:05pm".
+fn time_of_day(minute: Minute) -> Int { (dusk_time_of_day + minute) % minutes_in_day }
+
+// Returns a time such as "11:05". No two times in one night have the same digits.
+pub fn digits(minute: Minute) -> Text {
+  "{(time_of_day(minute) / 60 + 11) % 12 + 1}:{(time_of_day(minute) % 60).zero_pad(2)}"
+}
+
+// Returns a time such as "11:05pm".
 pub fn clock(minute: Minute) -> Text {
-  time_of_day = (dusk_time_of_day + minute) % minutes_in_day
-  hour = time_of_day / 60
-  "{(hour + 11) % 12 + 1}:{(time_of_day % 60).zero_pad(2)}{if hour < 12 { "am" } else { "pm" }}"
+  digits(minute) + if time_of_day(minute) < minutes_in_day / 2 { "am" } else { "pm" }
 }
 
 expect clock(dusk) == "9:00pm" and clock(dawn) == "5:00am"

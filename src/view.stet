@@ -2,10 +2,12 @@
 import extra/term_ui as ui
 import ./app { App, random_night }
 import ./chart_view
+import ./ending_view
 import ./interview_view
 import ./notebook { Clash }
 import ./palette { alarm, muted, officer, player, strong }
 import ./questions { agenda }
+import ./times { clock }
 import ./wording { attribution, explanation, sentence }
 
 // The narrowest that the text may be beside the chart.
@@ -24,7 +26,11 @@ fn title_bar(app: App, status: Str) {
 fn chart_pane() {
   ui.canvas(width: :fixed(chart_view.width), (edit frame) => {
     has_room = frame.rows >= chart_view.height + chart_view.table_height
-    if has_room { chart_view.draw_bay(edit frame) }
+    if has_room {
+      chart_view.draw_coast(edit frame)
+      chart_view.draw_harbors(edit frame)
+    }
+
     chart_view.draw_rowing_table(edit frame, if has_room { chart_view.height } else { 0 })
   })
 }
@@ -92,7 +98,8 @@ fn screen(edit app: App, columns: Size) {
     }
     :accused(clash) => accusation(edit app, clash, columns)
     :cleared => {
-      ui.text("You're free to go.")
+      title_bar(app, clock(app.replay_minute))
+      ending_view.show(edit app, columns)
       closing_keys(edit app)
     }
   }

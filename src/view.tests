@@ -87,3 +87,31 @@ test "no keys in any window make it panic" (keys: Text, columns: u8, rows: u8) {
   _ = desk.press("\r{keys}\r{keys}\r")
   expect desk.app.game.number >= 1
 }
+
+test "a survivor watches both nights play out" {
+  var desk = Desk.new()
+  _ = desk.press("\r")
+  start = desk.lie_until(none)
+  expect start.contains("The night you told                       The night you had")
+  expect start.contains("muffled the oars") and not start.contains("landed the Gouda")
+
+  for _ in 0..240 {
+    desk.session.advance(40ms)
+    _ = desk.press("")
+  }
+
+  end = desk.press("")
+  expect end.contains("1:35–2:35  Ashwick landed the Gouda") and end.contains("the vicar")
+  expect end.char_list().count(char => char is '⠁'..='⣿') > 80
+  expect desk.session.next_timeout() is none
+  expect desk.press(" ") == start and desk.press(" ") == end
+  expect desk.press("n").contains("Last night you landed")
+}
+
+test "a narrow window stacks the two nights" {
+  var desk = Desk.new((50, 60))
+  _ = desk.press("\r")
+  _ = desk.lie_until(none)
+  screen = desk.press(" ")
+  expect screen.contains("\nThe night you told") and screen.contains("\nThe night you had")
+}
