@@ -124,3 +124,19 @@ test "however odd the story so far, the next question has a safe answer" {
     expect game.stage is :cleared
   }
 }
+
+test "he doesn't go back to one stay twice running while there are others" {
+  for seed in 0..100 {
+    var game = Interview.new(seed)
+    Liar.new(game.real, seed).play(edit game)
+    answers = game.book.entries.filter(entry => entry.source is :answer(_))
+    for at in 1..agenda.size {
+      // A question about a companion has fewer scenes to choose from.
+      if not (agenda[at] is :again(angle) and not angle.needs_companion) { continue }
+      (last, this) = (answers[at - 1].fact.span, answers[at].fact.span)
+      expect not answers[..at].any(
+        told => told.fact.span.overlaps(last) and told.fact.span.overlaps(this)
+      )
+    }
+  }
+}

@@ -21,17 +21,29 @@ pub table Angle     | needs_companion: Bool {
 }
 
 // A stay ashore that the player has told him about.
-data Scene { question: Int, harbor: Harbor, span: Span, company: Company, setting: Text? }
+data Scene { harbor: Harbor, span: Span, company: Company, setting: Text? }
 
 fn scene_in(entry: Entry) -> Scene? {
-  :answer(question) = entry.source else return none
+  if entry.source is not :answer(_) { return none }
   :ashore(harbor, company) = entry.fact.whereabouts else return none
-  Scene { question, harbor, span: entry.fact.span, company, setting: entry.setting }
+  Scene { harbor, span: entry.fact.span, company, setting: entry.setting }
+}
+
+// Leaves out each scene that only goes back over part of an earlier one.
+fn first_tellings(entries: [Entry]) -> List<Scene> {
+  var scenes = List<Scene>()
+  for scene in entries.filter_map(scene_in) {
+    is_retelling =
+      scenes.any(told => told.span.covers(scene.span.from) and told.span.covers(scene.span.until))
+    if not is_retelling { scenes.push(scene) }
+  }
+
+  scenes
 }
 
 // He prefers a scene that has scrolled away, and then one that he has been over the least.
 fn choose_scene(angle: Angle, number: Int, entries: [Entry], edit rng: Rng) -> Scene {
-  var scenes = entries.filter_map(scene_in)
+  var scenes = first_tellings(entries)
   if angle.needs_companion { scenes.retain(scene => not scene.company.names.is_empty()) }
   rng.shuffle(edit scenes)
   scenes.min_by(scene => {
