@@ -2,13 +2,14 @@
 import extra/term_ui as ui
 import extra/tui { Frame, Run, Style }
 import ./app { App }
+import ./cast
 import ./draft { Blank, Draft }
 import ./interview { Interview, Line }
 import ./notebook { Entry }
 import ./palette { alarm, muted, officer, plain, player, strong }
 import ./recall { questions_in_sight }
 import ./times { clock }
-import ./wording { aside, sentence, when, with_whom }
+import ./wording { aside, listed, sentence, when, with_whom }
 
 fn sighting_row(entry: Entry) -> Text {
   what = match entry.fact.whereabouts {
@@ -70,6 +71,14 @@ fn with_blanks(draft: Draft) -> Text {
   "{who} at {place}{aside(draft.setting)} {time}{with_whom(draft.company)}…"
 }
 
+// A misspelled name would be a different person, so the player is told which names are new.
+fn new_names(draft: Draft, game: Interview) -> Run {
+  known = cast.names_in(game.book.entries)
+  names = draft.company.names.filter(name => not known.has(name))
+  is_noted = not names.is_empty() and draft.place != :sea
+  Run { text: if is_noted { " New to him: {listed(names)}." } else { "" }, style: muted }
+}
+
 // Shows how he'll take what's been typed, so that nothing is written down by surprise. It never
 // says whether that would clash.
 fn preview(app: App, current: Draft) -> List<Run> {
@@ -84,10 +93,15 @@ fn preview(app: App, current: Draft) -> List<Run> {
     return [
       Run { text: "He'll write: ", style: officer },
       Run { text: sentence(entry), style: strong },
+      new_names(answered, app.game),
     ]
   }
 
-  [Run { text: "So far: ", style: muted }, Run { text: with_blanks(answered), style: plain }]
+  [
+    Run { text: "So far: ", style: muted },
+    Run { text: with_blanks(answered), style: plain },
+    new_names(answered, app.game),
+  ]
 }
 
 pub fn answer_box(edit app: App, current: Draft, columns: Size) {
@@ -106,4 +120,5 @@ pub fn answer_box(edit app: App, current: Draft, columns: Size) {
   })
 
   if ui.is_pressed(:escape, help: "start this answer over") { app.start_over() }
+  if ui.is_pressed(:char('q'), mods: :ctrl, help: "quit") { ui.quit() }
 }

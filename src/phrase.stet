@@ -89,9 +89,9 @@ fn is_preposition(key: Str) -> Bool {
   key is "at" | "in" | "on" | "inside" | "under" | "behind" | "to" | "from"
 }
 
-fn is_activity(key: Str) -> Bool {
-  key is "playing" | "drinking" | "eating" | "mending" | "fishing" | "singing" | "dancing"
-    | "talking" | "sleeping" | "praying" | "having"
+fn starts_activity(key: Str) -> Bool {
+  key is "for" | "while" | "playing" | "drinking" | "eating" | "mending" | "fishing" | "singing"
+    | "dancing" | "talking" | "sleeping" | "praying" | "having"
 }
 
 fn harbor_named(key: Str) -> Harbor? { Harbor.from_name(key) }
@@ -215,7 +215,7 @@ fn Parser.read_plain_word(edit self) {
   word = @words[@position]
   @position += 1
   if @is_naming and word.key is "and" | "," | "-" { return @end_name() }
-  if @is_naming and (is_preposition(word.key) or is_activity(word.key)) {
+  if @is_naming and (is_preposition(word.key) or starts_activity(word.key)) {
     @end_name()
     @is_naming = false
   }

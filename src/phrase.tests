@@ -26,6 +26,12 @@ test "a harbor may be shortened, but not inside another name" {
   expect people("the vicar of Culver") == Phrase { names: ["the vicar of Culver"] }
 }
 
+test "what you were doing isn't part of a name" {
+  expect people(
+    each("Tom playing cards", "Tom for a drink", "Tom at the inn", "Tom was with me")
+  ).names == ["Tom"]
+}
+
 test "ranges of time" {
   expect place(each("from ten to one", "between 10 and 1", "since 10pm, till 1am"))
     == Phrase { from: 60, until: 240 }

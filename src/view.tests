@@ -46,6 +46,18 @@ test "what he'll write is shown before Enter, and is what he writes" {
   expect desk.app.game.book.entries.last().map(sentence) == line
 }
 
+test "a name that he hasn't heard is pointed out, in case it's a slip of the finger" {
+  expect Desk.new().press("\rCulver with hety").contains("New to him: Hety.")
+  expect not Desk.new().press("\rCulver with hetty").contains("New to him")
+}
+
+test "Ctrl-Q quits an interview, and q is just a letter" {
+  var desk = Desk.new()
+  expect desk.press("\rq").contains("› q") and not desk.session.has_quit()
+  _ = desk.press("\x11")
+  expect desk.session.has_quit()
+}
+
 test "an answer that he can't use stays to be corrected" {
   var desk = Desk.new()
   screen = desk.press("\rCulver or Dunlin\r")
