@@ -58,14 +58,18 @@ fn Interview.move_on(edit self) {
   @say(:officer, question.prompt)
 }
 
+// A statement that fits with all the earlier ones is written down. Any other is quoted back at you.
+pub spec fn is_judged(entry: Entry, before: [Entry], after: [Entry], stage: Stage) -> Bool {
+  if can_all_be_true(before + [entry]) {
+    stage is not :accused(_) and after == before + [entry]
+  } else {
+    stage is :accused(clash) and clash.later == entry and after == before
+  }
+}
+
 fn Interview.record(edit self, entry: Entry) {
   require @stage is :asking(_, _)
-  claim (@stage is :accused(_)) == not can_all_be_true(old @book.entries + [entry])
-  claim if @stage is :accused(clash) {
-    clash.later == entry
-  } else {
-    @book.entries == old @book.entries + [entry]
-  }
+  claim is_judged(entry, old @book.entries, @book.entries, @stage)
 
   if @book.write(entry) is some(clash) {
     @stage = :accused(clash)
@@ -84,6 +88,16 @@ pub fn Interview.preview(self, text: Str) -> Draft {
 
 pub fn Interview.answer(edit self, text: Str) {
   claim if fails { identical(self, old self) }
+
+  // He acts on just the statement that the preview showed, and only once it's finished.
+  claim if succeeds {
+    shown = (old self).preview(text)
+    if shown.next_blank() is none and shown.entry(old @number) is some(entry) {
+      is_judged(entry, old @book.entries, @book.entries, @stage)
+    } else {
+      @stage is :asking(_, _) and @book.entries == old @book.entries
+    }
+  }
 
   :asking(question, _) = @stage else panic("an answer came after the verdict")
   answered = @preview(text)
