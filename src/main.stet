@@ -1,4 +1,4 @@
-// alibi
+// alibi [NIGHT]
 //
 // An Alibi in the Fog: invent a smuggler's night, and have it survive a customs officer.
 import cli
@@ -14,7 +14,7 @@ data Options {
   night: Int?,  // replay the night with this number
 }
 
-Options is cli.Cli { night as "--night N" }
+Options is cli.Cli { night as "NIGHT" }
 
 // How long the program has to finish after a signal such as SIGTERM.
 const time_to_stop = 5s

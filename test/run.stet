@@ -1,6 +1,6 @@
 // Types into the built program, PROGRAM, on a terminal of its own, and checks what it draws.
 //
-// Keep this to starting, a key or two and quitting. Test whole screens with a ui.Session.
+// It gets through one question and is caught at the next. src/view.tests has the whole screens.
 import exec
 import net
 import settings
@@ -25,11 +25,18 @@ fn main() {
     input_permit: exec.any_input(),
   }
 
-  // To pass arguments, write "{program} ARG" in place of `program`.
-  :started(child) = exec.start(program, options) else panic("it didn't start")
+  :started(child) = exec.start("{program} 0", options) else panic("it didn't start")
   terminal = Exec.stream(child, :input) else panic("it has no terminal")
   var screen = tui.Pane.new(80, 24, 0)
   wait_for(terminal, edit screen, "Brackby")
+  terminal.add("\rthe Drowned Rat in Culver until 2:30 with Old Tom\r".bytes)
+  wait_for(terminal, edit screen, "Question 2 of 14")
+
+  // A long paste is read at every key, so it mustn't stall the screen.
+  terminal.add("\x1b[200~{"a very long story and ".repeat(1000)}never\x1b[201~\r".bytes)
+  wait_for(terminal, edit screen, "Tell me what did happen")
+  terminal.add("\x15the inn until dawn, alone\r".bytes)
+  wait_for(terminal, edit screen, "You're under arrest")
   terminal.add("q".bytes)
 
   // Read to the end, since it can't end while the terminal's buffer is full.
