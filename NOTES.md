@@ -17,3 +17,21 @@
 5. He writes down only what I was shown before I pressed Enter. An answer that he can't follow
    costs me nothing.
 6. Every night can be survived, and every question has a safe answer.
+
+## Other rules
+- The night runs from 9pm until 5am. A stay includes its first and last minutes.
+- "Until 2:00" says that you were there until then, and not that you left then.
+- One name is one person, and two names are two people. Case, "the" and "my" don't matter, and part
+  of a name means the one known person that it fits.
+- Two harbors may each have a place of the same name, so made-up places never cause a clash.
+- When he asks you to name everyone, your list is everyone. Names that you offer unasked needn't be.
+- A companion is with you for the whole of a stay, and has to row between harbors as you do.
+- You can be alone in a harbor where someone else was seen.
+- Of time at sea he records only that you were in no harbor, and no company.
+- The first question needs a harbor and a witness.
+- He objects to denials, hedges and vague times, such as "around 11", and doesn't guess at them.
+- The first clash ends the game. If several entries clash with your statement, he quotes the first in
+  his notebook, where his evidence comes before your answers.
+- At most the last two questions stay on screen with the current one, and there's no scrolling back.
+- On the chart, you stay put between two mentions of one harbor unless you said otherwise, and a
+  crossing takes all the time between its two stays.

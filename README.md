@@ -1,4 +1,46 @@
 # An Alibi in the Fog
 
-A storytelling game for the terminal. You invent a smuggler's night one answer at a time, and a
-customs officer checks that it could have happened.
+A storytelling game for the terminal. You spent a foggy night landing untaxed cheese, and you've
+sworn that you didn't. Invent the rest one answer at a time, while a customs officer checks it
+against his sightings and the rowing times, and comes back to answers that have scrolled away.
+Survive his 14 questions, and your night is drawn on the chart beside the real one.
+
+    stet build -o tmp/alibi
+    tmp/alibi        # a new night
+    tmp/alibi 7      # night 7 again
+
+It looks best in a window of at least 80 by 24. In a narrow one, Tab shows the chart.
+
+## Answering
+Say as much or as little as you like. He asks for what's missing.
+
+| To give | Type something like |
+|-|-|
+| a place | `Culver`, `cul`, `playing cards at the Drowned Rat`, `at sea` |
+| a time | `11:30`, `half past one`, `from 10 to midnight`, `for half an hour` |
+| company | `with Old Tom and my aunt`, `nobody but Tom`, `alone` |
+| all of it | `the Drowned Rat in Culver until 2:30 with Old Tom` |
+
+The line under your answer shows what he'll write if you press Enter. Escape takes back an answer
+that he hasn't written down yet, and Ctrl-Q quits. On the last screen, the arrows scroll your story.
+
+## What's proved
+A story "could be true" if some night fits it in which nobody beats the rowing times.
+src/nights.stet defines that, apart from the officer's own reasoning.
+
+- He accuses you exactly when your new statement, your earlier ones and his evidence can't all be
+  true. So if you survive, your story could have happened.
+- An accusation holds your new statement and one entry from his notebook. Those two can't both be
+  true, though either could alone.
+- The statement that he judges is the one that the preview works out, and an answer that he objects
+  to changes nothing in the interview.
+- Rowing times, which are a constant table of whole minutes, are the same both ways, and no detour
+  is quicker.
+
+The proofs are about calls that return, and don't rule out a panic.
+
+## What's only tested
+- Turning your words into a statement, and putting statements and clashes on the screen.
+- That every night can be survived, and every question has a safe answer.
+- That the drawn night agrees with where you said you were.
+- That his evidence agrees with your oath, which is also checked as each night begins.
