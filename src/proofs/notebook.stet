@@ -96,52 +96,27 @@ proof fn crossing_is_possible(
   }
 }
 
-proof fn respects_denial(denial: Fact, other: Fact, minute: Minute) {
-  require conflict(denial, other) is none, denial.span.covers(minute)
-  claim if denial.whereabouts is :at_sea {
-    every harbor: Harbor { not puts(other, :you, harbor, minute) }
-  }
-
-  claim if denial.whereabouts is :not_at(harbor) { not puts(other, :you, harbor, minute) }
-  claim if denial.whereabouts is :ashore(_, company) and company.is_everyone {
-    every name: Text {
-      if joins(other, name, minute) { company.names.has(name) }
-    }
-  }
-}
-
 proof fn entry_is_true_at(entries: [Entry], entry: Entry, minute: Minute) {
   require agree(entries), entries.has(entry), entry.fact.span.covers(minute)
   claim is_true_at(entry.fact, night_of(entries), minute)
 
   match entry.fact.whereabouts {
     :ashore(harbor, company) => {
-      prove puts(entry.fact, :you, harbor, minute)
-      prove every name in company.names {
-        puts(entry.fact, :named(name), harbor, minute) and joins(entry.fact, name, minute)
-      }
-
       prove every other in entries {
         every name: Text {
           if company.is_everyone and joins(other.fact, name, minute) { company.names.has(name) }
         }
-      } by {
-        respects_denial(entry.fact, other.fact, minute)
       }
     }
     :at_sea => {
       prove every other in entries {
         every harbor: Harbor { not puts(other.fact, :you, harbor, minute) }
-      } by {
-        respects_denial(entry.fact, other.fact, minute)
       }
     }
     :not_at(harbor) => {
-      prove every other in entries { not puts(other.fact, :you, harbor, minute) } by {
-        respects_denial(entry.fact, other.fact, minute)
-      }
+      prove every other in entries { not puts(other.fact, :you, harbor, minute) }
     }
-    :other_at(name, harbor) => { prove puts(entry.fact, :named(name), harbor, minute) }
+    :other_at(name, harbor) => {}
   }
 }
 
