@@ -34,6 +34,8 @@ pub type Interview {
 
 // The same seed and the same answers always give the same interview.
 pub fn Interview.new(seed: Int) -> Interview {
+  claim result.book.entries == result.real.evidence + [result.real.oath()]
+
   var rng = random.new(seed)
   real = RealNight.new(edit rng)
   book = real.opening_notebook()
@@ -112,6 +114,8 @@ pub fn Interview.answer(edit self, text: Str) {
 
 // Takes back the answers to the current question, none of which is in the notebook yet.
 pub fn Interview.start_over(edit self) {
+  claim @book.entries == old @book.entries
+
   :asking(question, current) = copy @stage else return
   if current == question.draft { return }
   @stage = :asking(question, question.draft)

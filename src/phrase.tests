@@ -88,3 +88,15 @@ test "no jumble of words makes it panic" (choices: List<u8>, noise: Text, expect
   phrase = parse(each(jumble, noise), expects_names) catch _ { return }
   expect phrase.names.all(name => not name.is_empty()) and phrase.setting != ""
 }
+
+test "the README's examples" {
+  expect place(each("Culver", "cul")) == Phrase { harbor: :culver }
+  expect place("playing cards at the Drowned Rat").setting == "playing cards at the Drowned Rat"
+  expect place("11:30").at == 150 and place("half past one").at == 270
+  expect place("from 10 to midnight") == Phrase { from: 60, until: 180 }
+  expect place("for half an hour") == Phrase { duration: 30 }
+  expect people("with Old Tom and my aunt") == Phrase { names: ["Old Tom", "my aunt"] }
+  expect people("nobody but Tom") == Phrase { names: ["Tom"], is_everyone: true }
+  expect place("the Drowned Rat in Culver until 2:30 with Old Tom")
+    == Phrase { harbor: :culver, setting: "the Drowned Rat", until: 330, names: ["Old Tom"] }
+}

@@ -113,8 +113,13 @@ pub fn RealNight.oath(self) -> Entry {
 }
 
 pub fn RealNight.opening_notebook(self) -> Notebook {
+  claim result.entries == @evidence + [@oath()]
+
+  opening = @evidence + [@oath()]
   var book = Notebook.new()
-  for entry in @evidence + [@oath()] {
+  for at, entry in opening {
+    invariant book.entries == opening[..at]
+
     if book.write(entry) is not none { panic("the officer's own evidence clashes") }
   }
 
