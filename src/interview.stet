@@ -3,7 +3,7 @@ import random { Rng }
 import ./cast
 import ./draft { Draft, Question }
 import ./nights { can_both_be_true }
-import ./notebook { Clash, Entry, Notebook, can_all_be_true }
+import ./notebook { Clash, Entry, Notebook, can_all_be_true, is_first_clash }
 import ./questions { agenda }
 import ./remarks
 import ./smuggling { RealNight }
@@ -31,6 +31,7 @@ pub type Interview {
   claim if @stage is :accused(clash) {
     @book.entries.has(clash.earlier) and not can_both_be_true(clash.earlier.fact, clash.later.fact)
   }
+  claim if @stage is :accused(clash) { is_first_clash(clash, @book.entries) }
 
 // The same seed and the same answers always give the same interview.
 pub fn Interview.new(seed: Int) -> Interview {

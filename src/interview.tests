@@ -29,6 +29,13 @@ test "your mate was seen at the landing, so can't be your witness" (seed: Int) {
     and clash.earlier.fact.whereabouts == :other_at(mate, game.real.landing.harbor)
 }
 
+test "he quotes his evidence before an answer that clashes too" {
+  var game = Interview.new(7)
+  game.answer("Brackby from 10:45 until 2:20 with Old Tom")
+  game.answer("the inn at Culver for 0 minutes, alone")
+  expect game.stage is :accused(clash) and clash.earlier == game.real.early_sighting
+}
+
 test "an answer can be taken back until it's written down" {
   var game = Interview.new(1)
   game.answer(game.real.landing.harbor.title)

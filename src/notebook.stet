@@ -25,6 +25,14 @@ pub spec fn can_all_be_true(entries: [Entry]) -> Bool {
   }
 }
 
+// The clash quotes the first of the entries that can't be true along with the new statement.
+pub spec fn is_first_clash(clash: Clash, entries: [Entry]) -> Bool {
+  not can_both_be_true(clash.earlier.fact, clash.later.fact) and any at in 0..entries.size {
+    entries[at] == clash.earlier
+      and every before in 0..at { can_both_be_true(entries[before].fact, clash.later.fact) }
+  }
+}
+
 pub type Notebook { pub readonly entries: List<Entry> = [] }
   claim can_all_be_true(@entries)
 
@@ -37,14 +45,14 @@ pub fn Notebook.new() -> Notebook {
 pub fn Notebook.write(edit self, entry: Entry) -> Clash? {
   claim (result is none) == can_all_be_true(old @entries + [entry])
   claim @entries == if result is none { old @entries + [entry] } else { old @entries }
-  claim if result is some(clash) {
-    @entries.has(clash.earlier)
-      and clash.later == entry
-      and not can_both_be_true(clash.earlier.fact, clash.later.fact)
-  }
+  claim if result is some(clash) { clash.later == entry and is_first_clash(clash, @entries) }
 
-  for earlier in @entries {
+  for at, earlier in @entries {
     if conflict(earlier.fact, entry.fact) is some(reason) {
+      prove every before in 0..at { can_both_be_true(@entries[before].fact, entry.fact) } by {
+        agreeing_pair_can_be_true(@entries[before], entry)
+      }
+
       return Clash { earlier, later: entry, reason }
     }
   }

@@ -151,3 +151,10 @@ proof fn agreeing_entries_can_be_true(entries: [Entry]) {
     entry_is_true_at(entries, entry, minute)
   }
 }
+
+proof fn agreeing_pair_can_be_true(a: Entry, b: Entry) {
+  require conflict(a.fact, b.fact) is none
+  claim can_both_be_true(a.fact, b.fact)
+
+  agreeing_entries_can_be_true([a, b])
+}
