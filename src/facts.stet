@@ -1,7 +1,7 @@
 // What a statement or a sighting says, and whether two of them can both be true.
 import ./chart { Harbor, rowing_minutes }
-import ./nights { can_both_be_true, Night, is_possible, is_true }
-import ./times { Span }
+import ./nights { can_both_be_true, Night, is_fair_reason, is_possible, is_true }
+import ./times { Minute, Span }
 
 pub type Person = you | named(Text)
 
@@ -17,12 +17,16 @@ pub type Whereabouts =
 // The whereabouts hold for every minute of the span.
 pub data Fact { span: Span, whereabouts: Whereabouts }
 
-// Why two facts can't both be true.
+// `needed` is the rowing time, and `allowed` is the minutes that two facts leave for it.
+pub data Crossing { from: Harbor, to: Harbor, needed: Int, allowed: Int }
+
+// Why two facts can't both be true. It has every name and number that the officer gives for that.
 pub type Conflict =
-  | too_far(Person, Harbor, Harbor)  // They hadn't the time to row between these.
-  | ashore_and_at_sea
-  | there_and_not_there(Harbor)
-  | extra_companion(Text)  // One fact has them with you, and the other rules them out.
+  | in_two_harbors(Person, Harbor, Harbor, Minute)
+  | too_far(Person, Crossing)
+  | ashore_and_at_sea(Minute)
+  | there_and_not_there(Harbor, Minute)
+  | extra_companion(Text, Minute)  // One fact has them with you, and the other rules them out.
 
 pub fn Fact.harbor(self) -> Harbor? {
   match @whereabouts {
@@ -54,25 +58,33 @@ fn person_in_both(a: Fact, b: Fact) -> Person? {
 
 fn travel_conflict(a: Fact, b: Fact) -> Conflict? {
   (from, to) = (try a.harbor(), try b.harbor())
-  if a.span.gap_to(b.span) >= rowing_minutes(from, to) { return none }
-  :too_far(try person_in_both(a, b), from, to)
+  (needed, allowed) = (rowing_minutes(from, to), a.span.gap_to(b.span))
+  if allowed >= needed { return none }
+
+  person = try person_in_both(a, b)
+  if a.span.first_shared_minute(b.span) is some(minute) {
+    :in_two_harbors(person, from, to, minute)
+  } else {
+    :too_far(person, Crossing { from, to, needed, allowed })
+  }
 }
 
 // Returns how `denial` rules out something that `visit` says of the same minute.
 fn denial_conflict(visit: Fact, denial: Fact) -> Conflict? {
   :ashore(harbor, company) = visit.whereabouts else return none
-  if not visit.span.overlaps(denial.span) { return none }
+  minute = try visit.span.first_shared_minute(denial.span)
   match denial.whereabouts {
-    :at_sea => :ashore_and_at_sea
-    :not_at(denied) if denied == harbor => :there_and_not_there(harbor)
+    :at_sea => :ashore_and_at_sea(minute)
+    :not_at(denied) if denied == harbor => :there_and_not_there(harbor, minute)
     :ashore(_, listed) if listed.is_everyone =>
-      :extra_companion(try company.names.first_where(name => not listed.names.has(name)))
+      :extra_companion(try company.names.first_where(name => not listed.names.has(name)), minute)
     else => none
   }
 }
 
 pub fn conflict(a: Fact, b: Fact) -> Conflict? {
   claim if result is not none { not can_both_be_true(a, b) }
+  claim if result is some(reason) { is_fair_reason(reason, a, b) }
 
   travel_conflict(a, b) else denial_conflict(a, b) else denial_conflict(b, a)
 }

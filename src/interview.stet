@@ -2,7 +2,7 @@
 import random { Rng }
 import ./cast
 import ./draft { Draft, Question }
-import ./nights { can_both_be_true }
+import ./nights { can_both_be_true, is_fair_reason }
 import ./notebook { Clash, Entry, Notebook, can_all_be_true, is_first_clash }
 import ./questions { agenda }
 import ./remarks
@@ -32,6 +32,9 @@ pub type Interview {
     @book.entries.has(clash.earlier) and not can_both_be_true(clash.earlier.fact, clash.later.fact)
   }
   claim if @stage is :accused(clash) { is_first_clash(clash, @book.entries) }
+  claim if @stage is :accused(clash) {
+    is_fair_reason(clash.reason, clash.earlier.fact, clash.later.fact)
+  }
 
 // The same seed and the same answers always give the same interview.
 pub fn Interview.new(seed: Int) -> Interview {

@@ -5,7 +5,8 @@ part proofs/notebook
 import ./chart { Harbor, rowing_minutes }
 import ./facts { Conflict, Fact, Person, conflict }
 import ./nights {
-  Meeting, Night, Stay, can_both_be_true, is_at, is_possible, is_true, is_true_at, is_with_you,
+  Meeting, Night, Stay, can_both_be_true, is_at, is_fair_reason, is_possible, is_true, is_true_at,
+  is_with_you,
 }
 import ./times { Minute }
 
@@ -46,6 +47,7 @@ pub fn Notebook.write(edit self, entry: Entry) -> Clash? {
   claim (result is none) == can_all_be_true(old @entries + [entry])
   claim @entries == if result is none { old @entries + [entry] } else { old @entries }
   claim if result is some(clash) { clash.later == entry and is_first_clash(clash, @entries) }
+  claim if result is some(clash) { is_fair_reason(clash.reason, clash.earlier.fact, entry.fact) }
 
   for at, earlier in @entries {
     if conflict(earlier.fact, entry.fact) is some(reason) {

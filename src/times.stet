@@ -18,6 +18,10 @@ pub fn Span.covers(self, minute: Int) -> Bool { @from <= minute <= @until }
 
 pub fn Span.overlaps(self, other: Span) -> Bool { @from <= other.until and other.from <= @until }
 
+pub fn Span.first_shared_minute(self, other: Span) -> Minute? {
+  if @overlaps(other) { max(@from, other.from) } else { none }
+}
+
 // Returns the minutes that lie between two spans, or 0 if they overlap.
 pub fn Span.gap_to(self, other: Span) -> Int {
   max(0, max(other.from - @until, @from - other.until))

@@ -1,8 +1,7 @@
 // Puts the notebook's entries, and the clashes between them, into words.
 import random { Rng }
 import unicode
-import ./chart { rowing_minutes }
-import ./facts { Company }
+import ./facts { Company, Person }
 import ./notebook { Clash, Entry }
 import ./times { Span, clock }
 
@@ -69,23 +68,23 @@ pub fn attribution(entry: Entry) -> Text {
   }
 }
 
+fn who(person: Person) -> Text {
+  if person is :named(name) { as_he_says(name) } else { "you" }
+}
+
 // Returns what the officer says after he has quoted both entries.
 pub fn explanation(clash: Clash) -> Text {
-  (earlier, later) = (clash.earlier.fact.span, clash.later.fact.span)
-  shared_minute = clock(max(earlier.from, later.from))
   match clash.reason {
-    :too_far(person, from, to) => {
-      who = if person is :named(name) { as_he_says(name) } else { "you" }
-      if earlier.overlaps(later) {
-        return "That puts {who} at both {from.title} and {to.title} at {shared_minute}."
-      }
-
-      gap = earlier.gap_to(later).with_noun("minute", "minutes")
-      "It's {rowing_minutes(from, to)} minutes' row between {from.title} and {to.title}, and {who} had {gap}."
+    :in_two_harbors(person, first, second, minute) =>
+      "That puts {who(person)} at both {first.title} and {second.title} at {clock(minute)}."
+    :too_far(person, crossing) => {
+      allowed = crossing.allowed.with_noun("minute", "minutes")
+      "It's {crossing.needed} minutes' row between {crossing.from.title} and {crossing.to.title}, and {who(person)} had {allowed}."
     }
-    :ashore_and_at_sea => "That puts you both ashore and at sea at {shared_minute}."
-    :there_and_not_there(harbor) =>
-      "So at {shared_minute} you were at {harbor.title}, and you weren't."
-    :extra_companion(name) => "So at {shared_minute} {as_he_says(name)} was with you, and wasn't."
+    :ashore_and_at_sea(minute) => "That puts you both ashore and at sea at {clock(minute)}."
+    :there_and_not_there(harbor, minute) =>
+      "So at {clock(minute)} you were at {harbor.title}, and you weren't."
+    :extra_companion(name, minute) =>
+      "So at {clock(minute)} {as_he_says(name)} was with you, and wasn't."
   }
 }

@@ -46,3 +46,15 @@ test "each kind of clash is explained" {
   expect explained(visit, said(:ashore(:culver, Company { is_everyone: true }), Span.at(60)))
     == "So at 10:00pm your aunt was with you, and wasn't."
 }
+
+test "the explanation names whoever couldn't have rowed it, whichever entry came first" {
+  party = said(:ashore(:ashwick, Company { names: ["Ann", "my aunt"] }), hour)
+  before = said(:other_at("my aunt", :dunlin), Span { from: 0, until: 20 })
+  expect explained(party, before)
+    == "It's 55 minutes' row between Ashwick and Dunlin, and your aunt had 40 minutes."
+  expect explained(before, party)
+    == "It's 55 minutes' row between Dunlin and Ashwick, and your aunt had 40 minutes."
+
+  during = said(:ashore(:fulmar, Company { names: ["Ann"] }), Span { from: 100, until: 200 })
+  expect explained(during, party) == "That puts you at both Fulmar and Ashwick at 10:40pm."
+}
