@@ -21,8 +21,10 @@
 ## Other rules
 - The night runs from 9pm until 5am. A stay includes its first and last minutes.
 - "Until 2:00" says that you were there until then, and not that you left then.
-- One name is one person, and two names are two people. Case, "the" and "my" don't matter, and part
-  of a name means the one known person that it fits.
+- One name is one person, and two names are two people. Case, "the", "my", "your" and an opening "a"
+  don't matter, and part of a name means the one known person that it fits.
+- A name that he has written down means the same person when it's typed back as he shows it, so
+  "your aunt" is "my aunt". He objects to a name that he couldn't read back, such as "Tom Since 10".
 - Two harbors may each have a place of the same name, so made-up places never cause a clash.
 - When he asks you to name everyone, your list is everyone. Names that you offer unasked needn't be.
 - A companion is with you for the whole of a stay, and has to row between harbors as you do.

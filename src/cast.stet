@@ -16,15 +16,26 @@ pub fn names_in(entries: [Entry]) -> List<Text> {
   names
 }
 
+// Returns the words that tell one person from another. "Your" isn't one, since he says it for "my".
 fn telling_words(name: Str) -> List<Text> {
-  split(name).map(word => word.key).filter(key => key is not ("the" | "a" | "an" | "my"))
+  keys = split(name).map(word => word.key)
+  telling = keys.filter(key => key is not ("the" | "my" | "your"))
+  match telling {
+    [] => keys.last_items(1)
+    ["a" | "an", _, ..] => telling[1..]
+    else => telling
+  }
 }
 
 // Facts compare names exactly, so a name that he knows is always given its first spelling. Part of
 // a name will do, as "Tom" does for "Old Tom", unless it fits two people.
 pub fn identify(typed: Str, known: [Text]) -> Text {
+  // Nobody that he knows is taken for someone else, whatever the other names are.
+  claim if known.has(typed) { result == typed }
+  claim known.has(result) or result == typed
+
   wanted = telling_words(typed)
-  if wanted.is_empty() { return typed }
+  if known.has(typed) or wanted.is_empty() { return typed }
   if known.first_where(name => telling_words(name) == wanted) is some(same) { return same }
   fitting = known.filter(name => wanted.all(word => telling_words(name).has(word)))
   if fitting is [only] { only } else { typed }

@@ -1,6 +1,7 @@
 import ./chart { Harbor }
 import ./liar { Liar }
 import ./times { clock }
+import ./wording { as_he_says, listed }
 
 fn alibi_harbor(game: Interview) -> Harbor {
   Harbor.all.first_where(harbor => harbor != game.real.landing.harbor)
@@ -72,9 +73,35 @@ test "a slip is caught at once, from every angle" {
 }
 
 const loose_answers: List<Text> = [
-  "Ashwick", "Brackby", "Culver", "Dunlin", "Eelmouth", "Fulmar", "at sea", "the inn", "Tom",
-  "Ann and Tom", "alone", "yes", "no", "for 0 minutes", "for 7 minutes", "for an hour", "since 11",
-  "until 5", "1:03", "at sea until 4:59",
+  "Ashwick",
+  "Brackby",
+  "Culver",
+  "Dunlin",
+  "Eelmouth",
+  "Fulmar",
+  "at sea",
+  "the inn",
+  "Tom",
+  "Ann and Tom",
+  "alone",
+  "yes",
+  "no",
+  "for 0 minutes",
+  "for 7 minutes",
+  "for an hour",
+  "since 11",
+  "until 5",
+  "1:03",
+  "at sea until 4:59",
+  "with my aunt",
+  "with Old Tom",
+  "your aunt",
+  "with Between",
+  "with Dawn",
+  "Big Ann",
+  "Little Ann",
+  "with Ten and Cul",
+  "Tom by 3 only",
 ]
 
 // Returns short answers that would get the current question into the notebook, if there are any.
@@ -89,7 +116,7 @@ fn safe_answers(game: Interview) -> List<Text>? {
     :setting => ["the inn"]
     :time => game.book.entries.map(entry => clock(entry.fact.span.from))
     :end => ["for 0 minutes"]
-    :company | :witness => [company.join(", "), "alone", "Zed"]
+    :company | :witness => [listed(company.map(name => as_he_says(name))), "alone", "Zed"]
     :agreement => ["yes", "no"]
   }
 

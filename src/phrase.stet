@@ -27,6 +27,7 @@ pub table Puzzle | reply: Str {
   two_harbors    | "One harbor at a time."
   two_times      | "One stretch of time, please."
   pronoun        | "Names, please."
+  unclear_name   | "I can't tell where that name ends."
 }
 
 type Idiom = sea | all_night | nobody_else | only | company | hedge | filler
@@ -113,6 +114,7 @@ type Parser {
   name: List<Word> = [],
   setting: List<Word> = [],
   says_only: Bool = false,
+  says_between: Bool = false,  // A time has come after "between", so "and" can bring its end.
 }
 
 fn Parser.key(self, offset: Int = 0) -> Str { key_at(@words, @position + offset) }
@@ -128,7 +130,7 @@ fn Parser.end_name(edit self) {
     fail Puzzle.pronoun
   }
 
-  is_description = first.key is "my" | "the" | "a" | "an" | "some" | "his" | "her"
+  is_description = first.key is "my" | "your" | "the" | "a" | "an" | "some" | "his" | "her"
   parts = List.filled_by(@name.size, at => {
     word = @name[at]
     if is_description {
@@ -153,14 +155,17 @@ fn Parser.read_time(edit self) -> Bool {
   marker = @key()
   is_start = marker is "from" | "since" | "between"
   is_end = marker is "until" | "till" | "til" | "to" | "-"
-    or marker == "and" and @words.any(word => word.key == "between")
+    or marker == "and" and @says_between and @phrase.until is none
   is_vague = marker is "before" | "after" | "around" | "about" | "by" | "roughly"
   is_marked = is_start or is_end or is_vague or marker == "at"
 
   reading = time_at(@words, if is_marked { @position + 1 } else { @position }) else return false
-  stands_alone = (is_marked or @is_between_parts()) and ends_name(key_at(@words, reading.end))
+  next = key_at(@words, reading.end)
+  stands_alone =
+    (is_marked or @is_between_parts()) and (ends_name(next) or @is_naming and starts_activity(next))
   if reading.may_be_name and not stands_alone { return false }
   if is_vague { fail Puzzle.vague }
+  if marker == "between" { @says_between = true }
 
   edit slot = if is_start { @phrase.from } else if is_end { @phrase.until } else { @phrase.at }
   set_time(edit slot, reading.value)
@@ -232,8 +237,7 @@ fn trimmed(setting: [Word]) -> Text? {
   setting[first..=last].map(word => word.typed).join(" ")
 }
 
-// If `expects_names`, words are taken for people's names until one says otherwise.
-pub fn parse(text: Str, expects_names: Bool) -> Phrase {
+fn read_phrase(text: Str, expects_names: Bool) -> Phrase {
   var parser = Parser { words: split(text), is_naming: expects_names }
   while parser.position < parser.words.size {
     if parser.read_time() or parser.read_duration() or parser.read_idiom() or parser.read_harbor() {
@@ -254,6 +258,20 @@ pub fn parse(text: Str, expects_names: Bool) -> Phrase {
     phrase.harbor = parser.harbors.first()
   }
 
+  phrase
+}
+
+fn reads_back(name: Str) -> Bool {
+  phrase = read_phrase(name, expects_names: true) catch _ { return false }
+  phrase == Phrase { names: [name] }
+}
+
+// If `expects_names`, words are taken for people's names until one says otherwise.
+pub fn parse(text: Str, expects_names: Bool) -> Phrase {
+  phrase = read_phrase(text, expects_names)
+
+  // The player may have to give a name again, so he takes none that he'd read differently then.
+  if not phrase.names.all(name => reads_back(name)) { fail Puzzle.unclear_name }
   phrase
 }
 

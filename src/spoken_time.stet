@@ -41,6 +41,8 @@ fn number(words: [Word], at: Int) -> Reading? {
 
 fn is_minutes_word(key: Str) -> Bool { key is "minutes" | "minute" | "mins" | "min" }
 
+fn is_hours_word(key: Str) -> Bool { key is "hours" | "hour" }
+
 // Returns minutes since dusk, counting on through the next day. Without "am" or "pm", an hour is
 // the one that falls in the night. A time that no clock shows comes out as later than dawn.
 fn since_dusk(hour: Int, minute: Int, suffix: Str) -> Int {
@@ -123,7 +125,9 @@ pub fn time_at(words: [Word], at: Int) -> Reading? {
 
 // Reads "20 minutes", "half an hour", "2 hours 10 minutes" or "an hour and a half", as minutes.
 pub fn duration_at(words: [Word], at: Int) -> Reading? {
-  if spells(words, at, "half an hour") { return Reading { value: 30, end: at + 3 } }
+  is_half_hour = spells(words, at, "half an hour")
+    or spells(words, at, "a half") and is_hours_word(key_at(words, at + 2))
+  if is_half_hour { return Reading { value: 30, end: at + 3 } }
   if spells(words, at, "a quarter of an hour") { return Reading { value: 15, end: at + 5 } }
 
   count = if key_at(words, at) is "a" | "an" {
@@ -140,7 +144,7 @@ pub fn duration_at(words: [Word], at: Int) -> Reading? {
     return Reading { value: count.value * 60 + 30, end: count.end + 4 }
   }
 
-  if key_at(words, count.end) is not ("hour" | "hours") { return none }
+  if not is_hours_word(key_at(words, count.end)) { return none }
 
   (minutes, end) = (count.value * 60, count.end + 1)
   if spells(words, end, "and a half") { return Reading { value: minutes + 30, end: end + 3 } }

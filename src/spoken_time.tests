@@ -62,7 +62,7 @@ test "lengths of time" {
       "1 hour 30 minutes",
     )
   ) == 90
-  expect length_of("half an hour") == 30 and length_of("two hours") == 120
+  expect length_of(each("half an hour", "a half hour")) == 30 and length_of("two hours") == 120
   expect length_of("a minute") == 1 and length_of("a quarter of an hour") == 15
   expect length_of(each("20", "a drink")) is none
 }

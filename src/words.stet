@@ -25,7 +25,10 @@ fn spaced(chars: [Char], at: Size) -> Text {
     '&' | '+' => " and "
     '’' => "'"
     ':' | '!' | '?' | '"' | '“' | '”' | '(' | ')' => " "
-    else => if unicode.is_printable(char) { "{char}" } else { " " }
+    _ if not unicode.is_printable(char) => " "
+    // A name mustn't depend on a character that the player can't see.
+    _ if unicode.is_default_ignorable(char) => ""
+    else => "{char}"
   }
 }
 

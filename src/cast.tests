@@ -1,0 +1,93 @@
+// These tests type names as answers, since a name goes through the parser before it's identified.
+import random { Rng }
+import ./draft { Draft }
+import ./wording { as_he_says, capitalized, listed }
+
+// Returns whom he takes this answer to name, when he has asked who was with you.
+fn heard(answer: Str, known: [Text] = []) -> List<Text>? {
+  answered = Draft.about(120, [:company]).with_answer(answer, known) catch _ { return none }
+  answered.company.names
+}
+
+// Returns the first text that shows some of these people, and means others when it's typed back.
+fn misheard(known: [Text]) -> Text? {
+  for name in known {
+    for shown in [name, as_he_says(name)] {
+      for typed in [shown, capitalized(shown), shown.upper_ascii(), "with {shown} until 2"] {
+        if heard(typed, known) != [name] { return "{typed} among {known}" }
+      }
+    }
+  }
+
+  if known.is_empty() { return none }
+  lists: List<Text> = [known.join(", "), known.join(" and "), "{listed(known)} and nobody else"]
+  lists.first_where(typed => heard(typed, known) != known)
+}
+
+// Returns everyone that he knows after these answers.
+fn cast_after(answers: [Text]) -> List<Text> {
+  var known = List<Text>()
+  for answer in answers {
+    for name in heard(answer, known) else [] { known.push_unique(name) }
+  }
+
+  known
+}
+
+// Words that mean something to the parser, or that change when they're tidied or capitalized.
+const awkward_words = """
+  Tom old aunt b the a an my your his some of and , - with only was near playing Culver cul
+  between since until till by to past half quarter hour hours minutes one ten twenty 3 11.30 pm
+  dawn all night ı ſtill ǆo ß é e\u{301} T\u{34f}om 1a.m-x m-x o’dea
+  """
+
+fn jumble(edit rng: Rng) -> Text {
+  choices = awkward_words.words().list()
+  List.filled_by(1 + rng.below(4), _ => choices[rng.below(choices.size)]).join(" ")
+}
+
+test "a name means the same person when it's typed back, whoever else he knows" {
+  set_time_limit(120s)
+  var names_tried = 0
+  for seed in 0..1500 {
+    var rng = random.new(seed)
+    known = cast_after(List.filled_by(6, _ => jumble(edit rng)))
+    expect misheard(known) is none
+    names_tried += known.size
+  }
+
+  expect names_tried > 5000  // Refusing the awkward names wouldn't pass.
+}
+
+test "so does a name made of any characters" (answers: List<Text>) {
+  expect misheard(cast_after(answers.first_items(8))) is none
+}
+
+test "your aunt is my aunt" {
+  expect heard(each("your aunt", "Your aunt", "YOUR AUNT"), ["Tom", "my aunt"]) == ["my aunt"]
+  expect heard("my wife", cast_after(["your wife"])) == ["your wife"]
+}
+
+test "a shorter name and a longer one stay two people, once he has both" {
+  known = cast_after(["Tom", "Old Tom", "Big Ann and Little Ann", "Ann", "Mr B", "Mr A", "A"])
+  expect known == ["Tom", "Old Tom", "Big Ann", "Little Ann", "Ann", "Mr B", "Mr A"]
+  expect misheard(known) is none
+}
+
+test "two names aren't read as a time when they're listed together" {
+  expect heard("Between and Dawn") == ["Between", "Dawn"]
+  expect heard("Tom and Dawn between 10 and 1") == ["Tom", "Dawn"]
+  expect heard("between 10 and 1 with Tom and Dawn") == ["Tom", "Dawn"]
+  expect cast_after(["One", "a half hours"]) == ["One"]
+}
+
+test "a time doesn't become part of a name" {
+  expect heard("Tom until 2 drinking rum") == ["Tom"]
+  expect heard("Tom since 10 only") is none
+}
+
+test "he refuses a name that would be another word once it's written down" {
+  expect heard(each("ı", "ſtill", "1a.m-x")) is none
+}
+
+test "a name has no invisible part" { expect heard("T\u{34f}om\u{fe0f}") == ["Tom"] }
