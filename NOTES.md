@@ -37,3 +37,5 @@
 - At most the last two questions stay on screen with the current one, and there's no scrolling back.
 - On the chart, you stay put between two mentions of one harbor unless you said otherwise, and a
   crossing takes all the time between its two stays.
+- In the list of your stays, a companion who wasn't there throughout is shown with times. They stay
+  between two mentions unless that would clash with the notebook.

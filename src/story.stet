@@ -2,6 +2,7 @@
 import unicode
 import ./cast
 import ./chart { Harbor }
+import ./facts { Company, Fact, Whereabouts, conflict }
 import ./notebook { Entry }
 import ./smuggling { Stop }
 import ./times { Span }
@@ -28,9 +29,37 @@ fn settings_in(entries: [Entry]) -> List<Text> {
   settings
 }
 
-fn note(visit: Visit) -> Text {
+// Returns when this person was with you during a visit. They're taken to have stayed between two
+// mentions, unless that would clash with one of `entries`.
+fn spans_with(name: Text, visit: Visit, entries: [Entry]) -> List<Span> {
+  var spans = List<Span>()
+  for mention in visit.entries {
+    if not cast.names_in([mention]).has(name) { continue }
+    if edit spans.last() is some(last) {
+      together: Whereabouts = :ashore(visit.harbor, Company { names: [name] })
+      joined = Fact { span: last.joined(mention.fact.span), whereabouts: together }
+      if entries.all(entry => conflict(joined, entry.fact) is none) {
+        last = joined.span
+        continue
+      }
+    }
+
+    spans.push(mention.fact.span)
+  }
+
+  spans
+}
+
+// A name without times means the whole visit.
+fn companion(name: Text, visit: Visit, entries: [Entry]) -> Text {
+  spans = spans_with(name, visit, entries)
+  if spans == [visit.span] { return name }
+  "{name} ({spans.map(span => span.digits()).join(", ")})"
+}
+
+fn note(visit: Visit, entries: [Entry]) -> Text {
   var parts = settings_in(visit.entries)
-  names = cast.names_in(visit.entries)
+  names = cast.names_in(visit.entries).map(name => companion(name, visit, entries))
   if not names.is_empty() { parts.push("with {listed(names)}") }
   parts.join(", ")
 }
@@ -41,7 +70,7 @@ pub fn stops(entries: [Entry]) -> List<Stop> {
   var visits = List<Visit>()
   for next in entries.filter_map(visit_in).sorted_by(visit => visit.span.from) {
     if edit visits.last() is some(last) and last.harbor == next.harbor {
-      joined = Span { from: last.span.from, until: max(last.span.until, next.span.until) }
+      joined = last.span.joined(next.span)
       if not entries.any(entry => denies(entry, next.harbor, joined)) {
         last.span = joined
         last.entries.extend(next.entries)
@@ -52,7 +81,7 @@ pub fn stops(entries: [Entry]) -> List<Stop> {
     visits.push(next)
   }
 
-  visits.map(visit => Stop { harbor: visit.harbor, span: visit.span, note: note(visit) })
+  visits.map(visit => Stop { harbor: visit.harbor, span: visit.span, note: note(visit, entries) })
 }
 
 table flavor(inventions: Size) -> Str {

@@ -27,11 +27,21 @@ pub fn Span.gap_to(self, other: Span) -> Int {
   max(0, max(other.from - @until, @from - other.until))
 }
 
+// Returns the shortest span that covers both.
+pub fn Span.joined(self, other: Span) -> Span {
+  Span { from: min(@from, other.from), until: max(@until, other.until) }
+}
+
 fn time_of_day(minute: Minute) -> Int { (dusk_time_of_day + minute) % minutes_in_day }
 
 // Returns a time such as "11:05". No two times in one night have the same digits.
 pub fn digits(minute: Minute) -> Text {
   "{(time_of_day(minute) / 60 + 11) % 12 + 1}:{(time_of_day(minute) % 60).zero_pad(2)}"
+}
+
+// Returns a span such as "11:05–1:30", or "11:05" for a single minute.
+pub fn Span.digits(self) -> Text {
+  if @from == @until { digits(@from) } else { "{digits(@from)}–{digits(@until)}" }
 }
 
 // Returns a time such as "11:05pm".
