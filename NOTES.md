@@ -7,6 +7,8 @@
 - **Can a place be made up?** He only knows rowing times between his six harbors. So an invented
   place, such as an inn, is somewhere in a harbor, and he asks which.
 - **Is his evidence a secret?** Here it isn't. You know when you were seen, so a loss is never luck.
+- **Does an Enter that's typed ahead count?** It does. If it arrives together with the answer, the
+  preview has to fit the window, but it may be gone before the terminal has drawn it.
 
 ## Rules that must always hold
 1. I'm accused only when my statements and his evidence can't all be true.
@@ -34,6 +36,11 @@
 - He objects to denials, hedges and vague times, such as "around 11", and doesn't guess at them.
 - The first clash ends the game. If several entries clash with your statement, he quotes the first in
   his notebook, where his evidence comes before your answers.
+- A preview that doesn't fit is shown a page at a time. Down turns the page, Enter works only on the
+  last one, and an edit that changes the preview goes back to the first.
+- He takes no answer in a window that can't hold his sightings, what he has just asked and two rows
+  of preview. 80 by 24 always can, though a question that quotes a huge name may lose its start.
+  In a narrow window you may still answer with the chart in the question's place.
 - At most the last two questions stay on screen with the current one, and there's no scrolling back.
 - On the chart, you stay put between two mentions of one harbor unless you said otherwise, and a
   crossing takes all the time between its two stays.

@@ -9,7 +9,8 @@ Survive his 14 questions, and your night is drawn on the chart beside the real o
     tmp/alibi        # a new night
     tmp/alibi 7      # night 7 again
 
-It looks best in a window of at least 80 by 24. In a narrow one, Tab shows the chart.
+It looks best in a window of at least 80 by 24. In a narrow one, Tab shows the chart, and in one
+that's too small for his question, he waits for you to enlarge it.
 
 ## Answering
 Say as much or as little as you like. He asks for what's missing.
@@ -21,8 +22,9 @@ Say as much or as little as you like. He asks for what's missing.
 | company | `with Old Tom and my aunt`, `nobody but Tom`, `alone` |
 | all of it | `the Drowned Rat in Culver until 2:30 with Old Tom` |
 
-The line under your answer shows what he'll write if you press Enter. Escape takes back an answer
-that he hasn't written down yet, and Ctrl-Q quits. On the last screen, the arrows scroll your story.
+The line under your answer shows what he'll write if you press Enter. If that's too long to fit,
+Down turns its pages, and Enter waits for the last. Escape takes back an answer that he hasn't
+written down yet, and Ctrl-Q quits. On the last screen, the arrows scroll your story.
 
 ## What's proved
 A story "could be true" if some night fits it in which nobody beats the rowing times.

@@ -1,5 +1,6 @@
 // The state of the whole program: which screen is up, the interview, and what's being typed.
 import ./interview { Interview }
+import ./paging { Bookmark }
 import ./times { Minute, dusk }
 
 pub type App {
@@ -9,6 +10,8 @@ pub type App {
   pub typed: Text = "",
   // The answer that he last objected to, so that the objection stands out until it's edited.
   pub readonly refused: Text? = none,
+  // How much of a long preview has been read.
+  pub bookmark: Bookmark,
   // A narrow window has room for the conversation or the chart, but not both.
   pub prefers_chart: Bool = false,
   // How far the closing replay has got.
@@ -16,7 +19,7 @@ pub type App {
 }
 
 pub fn App.new(night: Int, is_briefing: Bool = true) -> App {
-  App { night, game: Interview.new(night), is_briefing }
+  App { night, game: Interview.new(night), is_briefing, bookmark: Bookmark.new() }
 }
 
 pub fn random_night() -> Int { 1 + Random.below(99_999) }
@@ -28,10 +31,10 @@ pub fn App.submit(edit self) {
     return
   }
 
-  (@typed, @refused) = ("", none)
+  (@typed, @refused, @bookmark) = ("", none, Bookmark.new())
 }
 
 pub fn App.start_over(edit self) {
   @game.start_over()
-  (@typed, @refused) = ("", none)
+  (@typed, @refused, @bookmark) = ("", none, Bookmark.new())
 }

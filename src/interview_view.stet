@@ -6,10 +6,17 @@ import ./cast
 import ./draft { Blank, Draft }
 import ./interview { Interview, Line }
 import ./notebook { Entry }
+import ./paging { Room }
 import ./palette { alarm, muted, officer, plain, player, strong }
 import ./recall { questions_in_sight }
 import ./times { clock }
 import ./wording { aside, listed, sentence, when, with_whom }
+
+const least_width = 20
+
+// His own wording always fits in this many cells. A question that quotes a very long name or place
+// may lose its start, so that no answer can make the window too small for a later one.
+const question_cells = 240
 
 fn sighting_row(entry: Entry) -> Text {
   what = match entry.fact.whereabouts {
@@ -21,14 +28,20 @@ fn sighting_row(entry: Entry) -> Text {
   "{clock(entry.fact.span.from).pad_start(7)}  {what}"
 }
 
-pub fn evidence(game: Interview) {
-  ui.label("His sightings", style: muted)
-  for entry in game.real.evidence { ui.label(sighting_row(entry)) }
+fn evidence(game: Interview, width: Size) -> List<List<Run>> {
   landing = game.real.landing
-  ui.label(
-    "Sworn: not at {landing.harbor.title}, {clock(landing.span.from)}–{clock(landing.span.until)}",
-    style: strong,
-  )
+  oath =
+    "Sworn: not at {landing.harbor.title}, {clock(landing.span.from)}–{clock(landing.span.until)}"
+  var lines: List<Run> = [Run { text: "His sightings", style: muted }]
+  for entry in game.real.evidence { lines.push(Run { text: sighting_row(entry) }) }
+  lines.push(Run { text: oath, style: strong })
+  lines.flat_map(line => tui.wrap([line], width))
+}
+
+fn show_rows(rows: [List<Run>], height: Size) {
+  ui.canvas(height: :fixed(height), (edit frame) => {
+    for at, row in rows { frame.put_row(0, at, row) }
+  })
 }
 
 fn run_for(line: Line, is_past: Bool) -> Run {
@@ -57,8 +70,9 @@ fn draw_transcript(edit frame: Frame, game: Interview) {
   for at, row in rows { frame.put_row(0, frame.rows - rows.size + at, row) }
 }
 
-pub fn conversation(game: Interview) {
-  evidence(game)
+pub fn conversation(game: Interview, width: Size) {
+  sightings = evidence(game, width)
+  show_rows(sightings, sightings.size)
   ui.separator()
   ui.canvas((edit frame) => draw_transcript(edit frame, game))
 }
@@ -104,21 +118,40 @@ fn preview(app: App, current: Draft) -> List<Run> {
   ]
 }
 
-pub fn answer_box(edit app: App, current: Draft, columns: Size) {
-  blank: Blank = current.next_blank() else panic("he's waiting on a finished statement")
-  ui.separator()
+// Returns how many of these rows the preview may take without hiding the sightings or what he has
+// just asked, or none if that's too few. `width` is the conversation's.
+pub fn preview_room(game: Interview, width: Size, rows: Int) -> Room? {
+  if width < least_width { return none }
+  asked = game.transcript.last() else panic("an interview starts with a question")
+  question_rows = min(tui.wrap([run_for(asked, false)], width).size, question_cells.ceil_div(width))
 
-  // Two rows are kept for the preview, so that the screen doesn't jump as it grows.
+  // The other three are the input and two separators.
+  Room.of(rows - evidence(game, width).size - question_rows - 3)
+}
+
+pub fn answer_box(edit app: App, current: Draft, columns: Size, room: Room) {
+  blank: Blank = current.next_blank() else panic("he's waiting on a finished statement")
   rows = tui.wrap(preview(app, current), columns)
+  lines = rows.map(row => row.map(run => run.text).join(""))
+  page = app.bookmark.page(lines, room)
+
+  ui.separator()
   ui.row(() => {
     ui.label("› ", style: player)
-    if ui.text_input("answer", edit app.typed, placeholder: blank.example) { app.submit() }
+    is_entered = ui.text_input("answer", edit app.typed, placeholder: blank.example)
+    if is_entered and page.is_last { app.submit() }
   })
 
-  ui.canvas(height: :fixed(max(2, rows.size)), (edit frame) => {
-    for at, row in rows { frame.put_row(0, at, row) }
-  })
+  // Two rows are kept for the preview, so that the screen doesn't jump as it grows.
+  show_rows(
+    rows[page.top..page.end],
+    if page.is_last { max(2, page.end - page.top) } else { page.end - page.top },
+  )
+  if not page.is_last { ui.label("↓ Read on first.", style: alarm) }
+  if rows.size > room
+      and ui.is_pressed(:down, help: if page.is_last { "read again" } else { "read on" }) {
+    app.bookmark.turn(lines, room)
+  }
 
   if ui.is_pressed(:escape, help: "start this answer over") { app.start_over() }
-  if ui.is_pressed(:char('q'), mods: :ctrl, help: "quit") { ui.quit() }
 }

@@ -18,8 +18,8 @@ const inventions: List<(Text, Text)> = [
 ]
 
 // The story keeps to the real night, except that it swaps the landing for some other harbor, and
-// stays there for every minute that the rowing times allow.
-pub fn Liar.new(real: RealNight, seed: Int) -> Liar {
+// stays there for every minute that the rowing times allow. `flourish` ends each made-up name.
+pub fn Liar.new(real: RealNight, seed: Int, flourish: Str = "") -> Liar {
   var rng = random.new(seed)
   elsewhere = Harbor.all.filter(harbor => harbor != real.landing.harbor)
   harbor = elsewhere[rng.below(elsewhere.size)]
@@ -28,8 +28,8 @@ pub fn Liar.new(real: RealNight, seed: Int) -> Liar {
     Scene {
       harbor: stop.harbor,
       span: stop.span,
-      companion: if rng.chance(0.6) { some(name) } else { none },
-      setting,
+      companion: if rng.chance(0.6) { some(name + flourish) } else { none },
+      setting: setting + flourish,
     }
   })
 
@@ -51,8 +51,8 @@ pub fn Liar.new(real: RealNight, seed: Int) -> Liar {
   scenes[3] = Scene {
     harbor,
     span: Span { from, until },
-    companion: "the vicar",
-    setting: "the vestry",
+    companion: "the vicar{flourish}",
+    setting: "the vestry{flourish}",
   }
 
   Liar { scenes }

@@ -2,6 +2,7 @@
 import extra/term_ui as ui
 import ./app { App, random_night }
 import ./chart_view
+import ./draft { Draft }
 import ./ending_view
 import ./interview_view
 import ./notebook { Clash }
@@ -12,6 +13,14 @@ import ./wording { attribution, explanation, sentence }
 
 // The narrowest that the text may be beside the chart.
 const least_text_width = 36
+const chart_gap = 2
+const title_rows = 1
+
+fn is_narrow(columns: Size) -> Bool { columns < least_text_width + chart_view.width }
+
+fn text_width(columns: Size) -> Size {
+  if is_narrow(columns) { columns } else { columns - chart_view.width - chart_gap }
+}
 
 fn title_bar(app: App, status: Str) {
   ui.row(() => {
@@ -36,13 +45,12 @@ fn chart_pane() {
 }
 
 fn beside_chart(edit prefers_chart: Bool, columns: Size, text: fn()) {
-  is_narrow = columns < least_text_width + chart_view.width
-  ui.row(height: :fill, gap: 2, () => {
-    if not (is_narrow and prefers_chart) { ui.column(width: :fill, text) }
-    if not is_narrow or prefers_chart { chart_pane() }
+  ui.row(height: :fill, gap: chart_gap, () => {
+    if not (is_narrow(columns) and prefers_chart) { ui.column(width: :fill, text) }
+    if not is_narrow(columns) or prefers_chart { chart_pane() }
   })
 
-  if is_narrow and ui.is_pressed(:tab, help: "chart") { prefers_chart = not prefers_chart }
+  if is_narrow(columns) and ui.is_pressed(:tab, help: "chart") { prefers_chart = not prefers_chart }
 }
 
 fn briefing(edit app: App, columns: Size) {
@@ -62,6 +70,36 @@ fn briefing(edit app: App, columns: Size) {
 
   if ui.is_pressed(:enter, help: "face him") { app.is_briefing = false }
   if ui.is_pressed(:char('q'), help: "quit") { ui.quit() }
+  ui.key_help()
+}
+
+// The interview's help can't just take the rows that it needs, since the keys that it lists depend
+// on the room that it leaves.
+table rows_for_help(columns: Size) -> Size {
+  0..=28  => 4
+  29..=41 => 3
+  42..=69 => 2
+  else    => 1
+}
+
+fn questioning(edit app: App, current: Draft, columns: Size, rows: Size) {
+  help_rows = rows_for_help(columns)
+  width = text_width(columns)
+  if interview_view.preview_room(app.game, width, rows - title_rows - help_rows) is some(room) {
+    title_bar(app, "Question {app.game.number} of {agenda.size}")
+    beside_chart(
+      edit app.prefers_chart,
+      columns,
+      () => interview_view.conversation(app.game, width),
+    )
+    interview_view.answer_box(edit app, current, columns, room)
+    ui.column(height: :fixed(help_rows), () => ui.key_help())
+  } else {
+    ui.text("The window is too small. Enlarge it to go on.", style: alarm)
+    ui.key_help()
+  }
+
+  if ui.is_pressed(:char('q'), mods: :ctrl, help: "quit") { ui.quit() }
 }
 
 fn accusation(edit app: App, clash: Clash, columns: Size) {
@@ -86,16 +124,13 @@ fn closing_keys(edit app: App) {
 
   if ui.is_pressed(:char('n'), help: "new night") { app = App.new(random_night()) }
   if ui.is_pressed(:char('q'), help: "quit") { ui.quit() }
+  ui.key_help()
 }
 
-fn screen(edit app: App, columns: Size) {
+fn screen(edit app: App, columns: Size, rows: Size) {
   if app.is_briefing { return briefing(edit app, columns) }
   match copy app.game.stage {
-    :asking(_, current) => {
-      title_bar(app, "Question {app.game.number} of {agenda.size}")
-      beside_chart(edit app.prefers_chart, columns, () => interview_view.conversation(app.game))
-      interview_view.answer_box(edit app, current, columns)
-    }
+    :asking(_, current) => questioning(edit app, current, columns, rows)
     :accused(clash) => accusation(edit app, clash, columns)
     :cleared => {
       title_bar(app, clock(app.replay_minute))
@@ -107,6 +142,5 @@ fn screen(edit app: App, columns: Size) {
 
 // This runs again after every key or timer, so the state changes only inside a handler.
 pub fn show(edit app: App) {
-  ui.with_size((columns, _) => screen(edit app, columns))
-  ui.key_help()
+  ui.with_size((columns, rows) => screen(edit app, columns, rows))
 }

@@ -35,7 +35,17 @@ fn main() {
   // A long paste is read at every key, so it mustn't stall the screen.
   terminal.add("\x1b[200~{"a very long story and ".repeat(1000)}never\x1b[201~\r".bytes)
   wait_for(terminal, edit screen, "Tell me what did happen")
-  terminal.add("\x15the inn until dawn, alone\r".bytes)
+
+  // This preview takes two pages, so the first Enter does nothing.
+  terminal.add("\x15\x1b[200~{"the inn ".repeat(120)}until dawn, alone\x1b[201~\r".bytes)
+  wait_for(terminal, edit screen, "Read on first")
+  terminal.add("\x1b[B".bytes)
+  wait_for(terminal, edit screen, "read again")
+  terminal.add("\r".bytes)
+
+  // He quotes all of it, so End scrolls to his last words.
+  wait_for(terminal, edit screen, "Caught at question 2")
+  terminal.add("\x1b[F".bytes)
   wait_for(terminal, edit screen, "You're under arrest")
   terminal.add("q".bytes)
 
