@@ -1,6 +1,7 @@
 // The state of the whole program: which screen is up, the interview, and what's being typed.
-import ./interview { Interview }
-import ./paging { Bookmark }
+import ./draft { Draft }
+import ./interview { Interview, is_judged }
+import ./paging { Bookmark, Page }
 import ./times { Minute, dusk }
 
 pub type App {
@@ -24,8 +25,23 @@ pub fn App.new(night: Int, is_briefing: Bool = true) -> App {
 
 pub fn random_night() -> Int { 1 + Random.below(99_999) }
 
-// Gives him what's been typed. If he objects, it stays to be corrected.
-pub fn App.submit(edit self) {
+// Returns the statement that the screen shows for what's been typed, or fails with his objection.
+pub fn App.preview(self) -> Draft { @game.preview(@typed.trim()) }
+
+// Gives him what's been typed, unless there's more of its preview after the page that's on screen.
+// If he objects, it stays to be corrected.
+pub fn App.submit(edit self, page: Page) {
+  claim if page.is_last and (old self).preview() returns shown {
+    if shown.next_blank() is none and shown.entry(old @game.number) is some(entry) {
+      is_judged(entry, old @game.book.entries, @game.book.entries, @game.stage)
+    } else {
+      @game.stage is :asking(_, _) and @game.book.entries == old @game.book.entries
+    }
+  } else {
+    identical(@game, old @game) and @typed == old @typed
+  }
+
+  if not page.is_last { return }
   @game.answer(@typed.trim()) catch _ {
     @refused = @typed
     return

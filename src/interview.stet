@@ -95,6 +95,9 @@ pub fn Interview.preview(self, text: Str) -> Draft {
 pub fn Interview.answer(edit self, text: Str) {
   claim if fails { identical(self, old self) }
 
+  // He objects only if the preview did.
+  claim if (old self).preview(text) returns _ { succeeds }
+
   // He acts on just the statement that the preview showed, and only once it's finished.
   claim if succeeds {
     shown = (old self).preview(text)
@@ -118,7 +121,9 @@ pub fn Interview.answer(edit self, text: Str) {
 
 // Takes back the answers to the current question, none of which is in the notebook yet.
 pub fn Interview.start_over(edit self) {
-  claim @book.entries == old @book.entries
+  claim @book.entries == old @book.entries and @number == old @number
+  claim @stage
+    == if old @stage is :asking(asked, _) { :asking(asked, asked.draft) } else { old @stage }
 
   :asking(question, current) = copy @stage else return
   if current == question.draft { return }

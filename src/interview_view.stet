@@ -96,7 +96,7 @@ fn new_names(draft: Draft, game: Interview) -> Run {
 // Shows how he'll take what's been typed, so that nothing is written down by surprise. It never
 // says whether that would clash.
 fn preview(app: App, current: Draft) -> List<Run> {
-  answered = app.game.preview(app.typed) catch objection {
+  answered = app.preview() catch objection {
     if app.refused == app.typed { return [Run { text: "“{objection.reply}”", style: alarm }] }
     if not app.typed.is_blank() { return [Run { text: "“{objection.reply}”", style: muted }] }
     if current.next_blank() == :agreement { return [] }
@@ -138,8 +138,7 @@ pub fn answer_box(edit app: App, current: Draft, columns: Size, room: Room) {
   ui.separator()
   ui.row(() => {
     ui.label("› ", style: player)
-    is_entered = ui.text_input("answer", edit app.typed, placeholder: blank.example)
-    if is_entered and page.is_last { app.submit() }
+    if ui.text_input("answer", edit app.typed, placeholder: blank.example) { app.submit(page) }
   })
 
   // Two rows are kept for the preview, so that the screen doesn't jump as it grows.
