@@ -174,3 +174,30 @@ test "he doesn't go back to one stay twice running while there are others" {
     }
   }
 }
+
+test "the notebook holds his evidence, the oath, and one statement for each question" (seed: Int) {
+  var game = Interview.new(seed)
+  Liar.new(game.real, seed).play(edit game)
+  opening = game.real.evidence + [game.real.oath()]
+  expect game.book.entries[..opening.size] == opening
+  expect game.book.entries[opening.size..].map(entry => entry.source)
+    == List.filled_by(14, at => notebook.Source.answer(at + 1))
+}
+
+// If a question named another time, an honest answer to it could be written down as a clash.
+test "a question names the time, the person and the harbor that its answer will be about" {
+  for seed in 0..100 {
+    var game = Interview.new(seed)
+    liar = Liar.new(game.real, seed)
+    while copy game.stage is :asking(question, _) {
+      draft = question.draft
+      var parts = draft.company.names.map(name => as_he_says(name))
+      if draft.subject is some(name) { parts.push(as_he_says(name)) }
+      if draft.span is some(span) { parts.push(" {clock(span.from)}") }
+      if draft.place is some(:harbor(harbor)) { parts.push(harbor.title) }
+      expect not parts.is_empty() and parts.all(part => question.prompt.contains(part))
+      expect game.transcript.last()?.text == question.prompt
+      liar.play(edit game, stop_at: game.number + 1)
+    }
+  }
+}

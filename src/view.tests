@@ -295,3 +295,59 @@ test "whatever is typed or resized, he acts only on a statement that was shown i
 
   expect acted_on > 15 and acted_on_pages > 3
 }
+
+test "the screen has every rowing time, and they're the same at each question" {
+  table_rows: List<Text> = [
+    "Minutes' row Ash Bra Cul Dun Eel Ful",
+    "Ashwick        ·  25  50  55  40  20",
+    "Brackby       25   ·  25  40  35  35",
+    "Culver        50  25   ·  20  35  50",
+    "Dunlin        55  40  20   ·  25  50",
+    "Eelmouth      40  35  35  25   ·  25",
+    "Fulmar        20  35  50  50  25   ·",
+  ]
+  var desk = Desk.new(each((80, 24), (80, 18)))
+  _ = desk.press("\r")
+  for question in 1..=agenda.size {
+    screen = desk.lie_until(question)
+    expect desk.app.game.number == question and table_rows.all(row => screen.contains(row))
+  }
+}
+
+test "all that he holds against you is on screen, on any night" {
+  for night in 0..50 {
+    var desk = Desk { app: App.new(night), session: ui.Session.new((80, 24)) }
+    lines = desk.press("\r").lines().map(line => "{line}")
+    for at, entry in desk.app.game.book.entries {
+      (line, span) = (lines[2 + at], entry.fact.span)
+      parts: List<Text> = match entry.fact.whereabouts {
+        :ashore(harbor, company) => ["  you at {harbor.title}"] + company.names
+        :other_at(name, harbor) => ["  {name} at {harbor.title}"]
+        :not_at(harbor) => ["not at {harbor.title}"]
+        :at_sea => panic("nobody is seen at sea")
+      }
+
+      expect parts.all(part => line.contains(part))
+      expect line.contains(clock(span.from)) and line.contains(clock(span.until))
+    }
+  }
+}
+
+test "an accusation over an old answer says which it was, and quotes it as it was previewed" {
+  var desk = Desk.new()
+  alibi = "I was at Culver (the inn) from 2:05am until 2:30am, with my aunt."
+  expect preview_on(desk.press("\rthe inn in Culver until 2:30 with my aunt"))
+    .contains(squeezed(alibi))
+  _ = desk.press("\r")
+  _ = desk.press("the loft for 0 minutes with Hetty\r")
+  _ = desk.press("at sea\r")
+  screen = desk.press("the quay from 2:50 until 3:25 with your aunt\r")
+  accusation = """
+    He puts down his pen.
+    At question 1 you told me: “{alibi}”
+    And now you tell me: “I was at Brackby (the quay) from 2:50am until 3:25am, with my aunt.”
+    It's 25 minutes' row between Culver and Brackby, and you had 20 minutes.
+    You're under arrest.
+    """
+  expect text_pane(screen, 80).contains(squeezed(accusation))
+}

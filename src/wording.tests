@@ -1,4 +1,5 @@
 import ./facts { Fact, Whereabouts, conflict }
+import ./chart
 
 fn said(whereabouts: Whereabouts, span: Span) -> Entry {
   Entry { source: :answer(1), fact: Fact { span, whereabouts } }
@@ -57,4 +58,31 @@ test "the explanation names whoever couldn't have rowed it, whichever entry came
 
   during = said(:ashore(:fulmar, Company { names: ["Ann"] }), Span { from: 100, until: 200 })
   expect explained(during, party) == "That puts you at both Fulmar and Ashwick at 10:40pm."
+}
+
+test "two different facts never read the same" {
+  var kinds: List<Whereabouts> = [:at_sea]
+  parties: List<List<Text>> = [[], ["Tom"], ["Ann"], ["Tom", "Ann"], ["Tom", "Jo", "Ann"]]
+  for harbor in chart.Harbor.all {
+    kinds.append([:not_at(harbor), :other_at("Tom", harbor), :other_at("Ann", harbor)])
+    for names in parties {
+      for is_everyone in [false, true] {
+        kinds.push(:ashore(harbor, Company { names, is_everyone }))
+      }
+    }
+  }
+
+  spans = [
+    Span.at(60),
+    Span.at(61),
+    Span { from: 60, until: 61 },
+    Span { from: 61, until: 120 },
+    hour,
+  ]
+  var sentences = Set<Text>()
+  for kind in kinds {
+    for span in spans { sentences.add(sentence(said(kind, span))) }
+  }
+
+  expect sentences.size == kinds.size * spans.size
 }
