@@ -201,3 +201,14 @@ test "a question names the time, the person and the harbor that its answer will 
     }
   }
 }
+
+test "an answer about a companion is written down about them, and not about you" (seed: Int) {
+  var game = Interview.new(seed)
+  liar = Liar.new(game.real, seed)
+  number = 1 + (agenda.find(:again(:companions_harbor)) else panic("he never asks that"))
+  liar.play(edit game, stop_at: number)
+  prompt = copy game.transcript[game.transcript.size - 1].text
+  liar.play(edit game, stop_at: number + 1)
+  expect game.book.entries.last()?.fact.whereabouts is some(:other_at(name, _))
+    and prompt.contains(as_he_says(name))
+}

@@ -1,6 +1,7 @@
 // A Session runs the view with no terminal.
 import random
 import ./liar { Liar }
+import ./story
 
 type Desk { app: App, session: ui.Session }
 
@@ -350,4 +351,14 @@ test "an accusation over an old answer says which it was, and quotes it as it wa
     You're under arrest.
     """
   expect text_pane(screen, 80).contains(squeezed(accusation))
+}
+
+test "the ending lists every stay that you told him of" {
+  var desk = Desk.new((70, 60))
+  _ = desk.press("\r")
+  _ = desk.lie_until(none)
+  told = squeezed(desk.press(" ").cut_text("The night you had").0)
+  stops = story.stops(desk.app.game.book.entries)
+  rows = stops.map(stop => "{stop.span.digits()} {stop.harbor.title} {stop.note}")
+  expect told.ends_with(squeezed(rows.join(" "))) and told.contains("thevicar")
 }

@@ -86,3 +86,10 @@ test "two different facts never read the same" {
 
   expect sentences.size == kinds.size * spans.size
 }
+
+test "he says whose word each entry is" {
+  expect attribution(seen(:at_sea)) == "My evidence says:"
+  expect attribution(Entry { ..said(:at_sea, hour), source: :oath }) == "You swore this morning:"
+  expect attribution(Entry { ..said(:at_sea, hour), source: :answer(12) })
+    == "At question 12 you told me:"
+}
