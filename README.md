@@ -33,16 +33,34 @@ src/nights.stet defines that, apart from the officer's own reasoning.
 - He accuses you exactly when your new statement, your earlier ones and his evidence can't all be
   true. So if you survive, your story could have happened.
 - An accusation holds your new statement and one entry from his notebook. Those two can't both be
-  true, though either could alone.
-- The statement that he judges is the one that the preview works out, and an answer that he objects
-  to changes nothing in the interview.
+  true, though either could alone, and no earlier entry clashes with your statement. The notebook
+  opens with his evidence and your oath.
+- The person, the harbors and the minutes that he explains a clash with are what those two entries
+  and the rowing times say. Putting them into a sentence is only tested.
+- On Enter, he judges the statement that the preview works out, and only if it's finished and the
+  preview is on its last page. An answer that he objects to changes nothing in the interview, and
+  taking one back changes nothing in the notebook.
+- A page of a long preview fits the room that it's given, and turning it skips no row. Working out
+  that room, and drawing the page, are only tested.
+- Once a name has been picked out of a phrase, if it's spelled just as one that he knows, it's that
+  person, whoever else he knows.
 - Rowing times, which are a constant table of whole minutes, are the same both ways, and no detour
   is quicker.
 
 The proofs are about calls that return, and don't rule out a panic.
 
+## What's checked as you play
+- Each name in an answer is read again by itself, and he objects unless it comes out the same.
+- His evidence is checked against itself and your oath as each night begins.
+
 ## What's only tested
-- Turning your words into a statement, and putting statements and clashes on the screen.
-- That every night can be survived, and every question has a safe answer.
-- That the drawn night agrees with where you said you were.
-- That his evidence agrees with your oath, which is also checked as each night begins.
+- Turning your words into a statement, and putting questions, statements, clashes, sightings and
+  rowing times on the screen.
+- That all of a statement was on screen before he acted on it, with windows of many sizes, long
+  answers and resizing. The tests look at what the program draws. They can't tell whether your
+  terminal had shown it before an Enter that you typed ahead.
+- That a name means the same person when it's typed back in any form that he shows, alone or in a
+  list.
+- That every night can be survived, and every question has a safe answer, with room to give it at
+  80 by 24.
+- That the drawn night could have happened, and agrees with where you said you were and with whom.
