@@ -212,3 +212,12 @@ test "an answer about a companion is written down about them, and not about you"
   expect game.book.entries.last()?.fact.whereabouts is some(:other_at(name, _))
     and prompt.contains(as_he_says(name))
 }
+
+test "the sexton can't be with you while he's seeing your mate in another harbor" {
+  var game = Interview.new(0)
+  expect wording.sentence(game.real.evidence[2]) == "The sexton saw Hetty at Ashwick at 2:05am."
+  game.answer("Culver for 0 minutes with the sexton")
+  expect game.stage is :accused(clash)
+    and wording.sentence(clash.earlier) == "The sexton was at Ashwick at 2:05am."
+    and wording.explanation(clash) == "That puts the sexton at both Ashwick and Culver at 2:05am."
+}
