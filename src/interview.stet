@@ -3,7 +3,7 @@ import random { Rng }
 import ./cast
 import ./draft { Draft, Question }
 import ./nights { can_both_be_true, is_fair_reason }
-import ./notebook { Clash, Entry, Notebook, can_all_be_true, is_first_clash }
+import ./notebook { Clash, Entry, Notebook, can_all_be_true, is_first_clash, places_witnesses }
 import ./questions { agenda }
 import ./remarks
 import ./smuggling { RealNight }
@@ -39,6 +39,7 @@ pub type Interview {
 // The same seed and the same answers always give the same interview.
 pub fn Interview.new(seed: Int) -> Interview {
   claim result.book.entries == result.real.evidence + [result.real.oath()]
+  claim places_witnesses(result.book.entries)
 
   var rng = random.new(seed)
   real = RealNight.new(edit rng)

@@ -26,6 +26,17 @@ pub spec fn can_all_be_true(entries: [Entry]) -> Bool {
   }
 }
 
+// Whoever saw something in a harbor is written down as having been there.
+pub spec fn places_witnesses(entries: [Entry]) -> Bool {
+  every seen in entries {
+    if seen.source is :witness(name) and seen.fact.harbor() is some(harbor) {
+      any entry in entries {
+        entry.fact == Fact { span: seen.fact.span, whereabouts: :other_at(name, harbor) }
+      }
+    }
+  }
+}
+
 // The clash quotes the first of the entries that can't be true along with the new statement.
 pub spec fn is_first_clash(clash: Clash, entries: [Entry]) -> Bool {
   not can_both_be_true(clash.earlier.fact, clash.later.fact) and any at in 0..entries.size {

@@ -43,3 +43,23 @@ test "every other harbor is open to an alibi" {
     }
   }
 }
+
+test "a witness can be your companion just where he could have rowed in time" (seed: Int) {
+  real = night_for(seed)
+  opening = real.opening_notebook()
+  for name in witnesses + ["the harbor watch"] {
+    seen = real.evidence.filter(entry => entry.source == :witness(name))
+    for harbor in Harbor.all {
+      for minute in dusk..=dawn by time_step {
+        var book = copy opening
+        if book.write(you_at(harbor, Span.at(minute))) is not none { continue }
+        is_too_far = seen.any(
+          entry => entry.fact.harbor() is some(post)
+            and (minute - entry.fact.span.from).abs() < rowing_minutes(post, harbor)
+        )
+        together = Entry { ..sighting("", harbor, minute, [name]), source: :answer(2) }
+        expect (book.write(together) is not none) == is_too_far
+      }
+    }
+  }
+}
