@@ -30,6 +30,8 @@
 - Two harbors may each have a place of the same name, so made-up places never cause a clash.
 - When he asks you to name everyone, your list is everyone. Names that you offer unasked needn't be.
 - A companion is with you for the whole of a stay, and has to row between harbors as you do.
+- A witness was in the harbor where he saw something, and is one person like any other. The preview
+  says where he was as soon as you name him, even in part, as in "the baker".
 - You can be alone in a harbor where someone else was seen.
 - Of time at sea he records only that you were in no harbor, and no company.
 - The first question needs a harbor and a witness.

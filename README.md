@@ -34,7 +34,7 @@ src/nights.stet defines that, apart from the officer's own reasoning.
   true. So if you survive, your story could have happened.
 - An accusation holds your new statement and one entry from his notebook. Those two can't both be
   true, though either could alone, and no earlier entry clashes with your statement. The notebook
-  opens with his evidence and your oath.
+  opens with his evidence and your oath, and has each witness in the harbor where he saw something.
 - The person, the harbors and the minutes that he explains a clash with are what those two entries
   and the rowing times say. Putting them into a sentence is only tested.
 - On Enter, he judges the statement that the preview works out, and only if it's finished and the

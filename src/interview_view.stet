@@ -33,7 +33,10 @@ fn evidence(game: Interview, width: Size) -> List<List<Run>> {
   oath =
     "Sworn: not at {landing.harbor.title}, {clock(landing.span.from)}–{clock(landing.span.until)}"
   var lines: List<Run> = [Run { text: "His sightings", style: muted }]
-  for entry in game.real.evidence { lines.push(Run { text: sighting_row(entry) }) }
+  for entry in game.real.evidence {
+    if entry.placed_witness() is none { lines.push(Run { text: sighting_row(entry) }) }
+  }
+
   lines.push(Run { text: oath, style: strong })
   lines.flat_map(line => tui.wrap([line], width))
 }
@@ -93,6 +96,16 @@ fn new_names(draft: Draft, game: Interview) -> Run {
   Run { text: if is_noted { " New to him: {listed(names)}." } else { "" }, style: muted }
 }
 
+// The sightings have no room for their witnesses, so the player is told where one was on naming
+// him.
+fn named_witnesses(draft: Draft, game: Interview) -> Run {
+  placed = game.real.evidence.filter(
+    entry => entry.placed_witness() is some(name)
+      and (draft.company.names.has(name) or draft.subject == name)
+  )
+  Run { text: placed.map(entry => " His witness: {sentence(entry)}").join(""), style: muted }
+}
+
 // Shows how he'll take what's been typed, so that nothing is written down by surprise. It never
 // says whether that would clash.
 fn preview(app: App, current: Draft) -> List<Run> {
@@ -108,6 +121,7 @@ fn preview(app: App, current: Draft) -> List<Run> {
       Run { text: "He'll write: ", style: officer },
       Run { text: sentence(entry), style: strong },
       new_names(answered, app.game),
+      named_witnesses(answered, app.game),
     ]
   }
 
@@ -115,6 +129,7 @@ fn preview(app: App, current: Draft) -> List<Run> {
     Run { text: "So far: ", style: muted },
     Run { text: with_blanks(answered), style: plain },
     new_names(answered, app.game),
+    named_witnesses(answered, app.game),
   ]
 }
 

@@ -18,6 +18,12 @@ pub type Source =
 // `setting` is the player's own description of the place, such as "the Drowned Rat".
 pub data Entry { source: Source, fact: Fact, setting: Text? = none }
 
+// Returns the witness's name, if the entry says only where he was himself.
+pub fn Entry.placed_witness(self) -> Text? {
+  (:witness(name), :other_at(placed, _)) = (@source, @fact.whereabouts) else return none
+  if placed == name { name } else { none }
+}
+
 pub data Clash { earlier: Entry, later: Entry, reason: Conflict }
 
 pub spec fn can_all_be_true(entries: [Entry]) -> Bool {

@@ -2,14 +2,14 @@
 import random { Rng }
 import ./chart { Harbor, rowing_minutes }
 import ./facts { Company, Fact }
-import ./notebook { Entry, Notebook }
+import ./notebook { Entry, Notebook, places_witnesses }
 import ./times { Minute, Span, dawn, dusk }
 
 // A stay in one harbor, and what you did there.
 pub data Stop { harbor: Harbor, span: Span, note: Text }
 
-// `landing` is one of the stops. `evidence` is in order of time, and includes the two sightings
-// that he asks about.
+// `landing` is one of the stops. `evidence` has the sightings in order of time, including the two
+// that he asks about, and then where each witness was.
 pub data RealNight {
   stops: List<Stop>,
   landing: Stop,
@@ -68,7 +68,22 @@ fn sighting(witness: Str, harbor: Harbor, minute: Minute, names: [Text] = []) ->
   Entry { source: :witness(witness), fact }
 }
 
+// A witness is a person like any other, who can't also be with you in another harbor.
+fn with_witnesses_placed(sightings: [Entry]) -> List<Entry> {
+  claim places_witnesses(result)
+
+  sightings + sightings.map(seen => witness_at(seen))
+}
+
+fn witness_at(seen: Entry) -> Entry {
+  (:witness(name), some(harbor)) =
+    (seen.source, seen.fact.harbor()) else panic("a sighting has a witness and a harbor")
+  Entry { source: seen.source, fact: Fact { ..seen.fact, whereabouts: :other_at(name, harbor) } }
+}
+
 pub fn RealNight.new(edit rng: Rng) -> RealNight {
+  claim places_witnesses(result.evidence)
+
   cheese = cheeses[rng.below(cheeses.size)]
   mate = mates[rng.below(mates.size)]
   seen_by = rng.sample(witnesses, 3)
@@ -96,13 +111,13 @@ pub fn RealNight.new(edit rng: Rng) -> RealNight {
 
   early_sighting = sighting(seen_by[0], early.harbor, middle(early.span), [mate])
   late_sighting = sighting(seen_by[2], late.harbor, middle(late.span))
-  evidence: List<Entry> = [
+  evidence = with_witnesses_placed([
     sighting("the harbor watch", route[0], dusk),
     early_sighting,
     Entry { source: :witness(seen_by[1]), fact: mate_at_landing },
     late_sighting,
     sighting("the harbor watch", route[0], dawn),
-  ]
+  ])
 
   RealNight { stops, landing, cheese, evidence, early_sighting, late_sighting }
 }

@@ -319,7 +319,8 @@ test "all that he holds against you is on screen, on any night" {
   for night in 0..50 {
     var desk = Desk { app: App.new(night), session: ui.Session.new((80, 24)) }
     lines = desk.press("\r").lines().map(line => "{line}")
-    for at, entry in desk.app.game.book.entries {
+    entries = copy desk.app.game.book.entries
+    for at, entry in entries.filter(entry => entry.placed_witness() is none) {
       (line, span) = (lines[2 + at], entry.fact.span)
       parts: List<Text> = match entry.fact.whereabouts {
         :ashore(harbor, company) => ["  you at {harbor.title}"] + company.names
@@ -330,6 +331,16 @@ test "all that he holds against you is on screen, on any night" {
 
       expect parts.all(part => line.contains(part))
       expect line.contains(clock(span.from)) and line.contains(clock(span.until))
+    }
+
+    // Where a witness was can only count against someone who names him.
+    for entry in entries {
+      name = entry.placed_witness() else continue
+      for answer in ["with {name}", "Culver for 0 minutes with {name}"] {
+        shown = preview_on(desk.press("\x15{pasted(answer)}"))
+        expect shown.contains(squeezed("His witness: {sentence(entry)}"))
+          and not shown.contains("Newtohim")
+      }
     }
   }
 }

@@ -54,7 +54,12 @@ pub fn sentence(entry: Entry) -> Text {
       "{subject} not at {harbor.title} {if is_brief { "" } else { "at any time " }}{time}."
     }
     :other_at(other, harbor) => {
-      start = if witness is some(name) { "{name} saw {other}" } else { "{capitalized(other)} was" }
+      start = if witness is some(name) and entry.placed_witness() is none {
+        "{name} saw {other}"
+      } else {
+        "{capitalized(other)} was"
+      }
+
       "{start} at {harbor.title}{aside(entry.setting)} {time}."
     }
   }
