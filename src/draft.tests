@@ -64,3 +64,9 @@ test "a leading question" {
   expect after(leading, ["no"]) == "I was not at Culver at 11:00pm."
   expect after(leading, ["perhaps"]) == "Yes or no."
 }
+
+test "an answer that only starts like a yes or a no is neither" {
+  leading = Draft { wants: [:agreement], place: :harbor(:culver), span: Span.at(120) }
+  expect after(leading, [each("indeed not", "no doubt", "no idea", "yes, at Dunlin")])
+    == "Yes or no."
+}

@@ -1,4 +1,5 @@
 import ./chart { Harbor }
+import ./draft { Objection }
 import ./liar { Liar }
 import ./times { clock }
 import ./wording { as_he_says, listed }
@@ -220,4 +221,11 @@ test "the sexton can't be with you while he's seeing your mate in another harbor
   expect game.stage is :accused(clash)
     and wording.sentence(clash.earlier) == "The sexton was at Ashwick at 2:05am."
     and wording.explanation(clash) == "That puts the sexton at both Ashwick and Culver at 2:05am."
+}
+
+test "denying that you were at the landing isn't a confession" {
+  var game = Interview.new(0)
+  expect game.answer(
+    each("I wasnt at Ashwick", "anywhere but Ashwick") + " until 2:10 with Tom"
+  ) fails Objection { .. }
 }
