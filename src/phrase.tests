@@ -100,3 +100,57 @@ test "the README's examples" {
   expect place("the Drowned Rat in Culver until 2:30 with Old Tom")
     == Phrase { harbor: :culver, setting: "the Drowned Rat", until: 330, names: ["Old Tom"] }
 }
+
+// Returns each way to deny or doubt something, with the ways that people type it.
+fn denials() -> List<Text> {
+  verbs = "was were is are did do does had have has could would should must ca wo ai".words().list()
+  verbs.flat_map(verb => ["{verb}n't", "{verb}n’t", "{verb}nt", "{verb}N'T", "{verb} not"])
+    + "cannot,never,neither,nor,nowhere,anywhere,might,may have,could have,must have".split(',')
+      .map(text => "{text}")
+    + "probably,possibly,maybe,perhaps,I guess,I suppose".split(',').map(text => "{text}")
+}
+
+test "a denial or a doubt is refused, wherever it comes in an answer that's otherwise good" {
+  parts: List<Text> = ["the inn", "at Culver", "from 10 until 11", "with Tom"]
+  expects_names = each(false, true)
+  expect parse(parts.join(" "), expects_names).harbor == :culver
+  for denial in denials() {
+    for at in 0..=parts.size {
+      expect parse((parts[..at] + [denial] + parts[at..]).join(" "), expects_names) fails :hedged
+    }
+  }
+}
+
+test "a harbor or a person that an answer rules out is never taken as given" {
+  excluding =
+    each("but", "except", "apart from", "other than", "rather than", "instead of", "away from")
+  expect place("some inn {excluding} Culver") fails :hedged
+  expect people("the whole crew {excluding} Tom") fails :hedged
+}
+
+test "short of a harbor isn't in it" {
+  short_of = each("near", "off", "outside", "close to", "far from", "on the way to", "towards")
+  expect place("{short_of} Culver") fails _
+}
+
+test "after nobody, but brings the one who was there" {
+  expect people(each("nobody but Tom", "no one was there but Tom", "alone but for Tom"))
+    == Phrase { names: ["Tom"], is_everyone: true }
+}
+
+test "an answer is a yes or a no just when all of it is" {
+  ayes: List<Text> = ["yes", "Aye", "indeed", "I was", "that's right"]
+  noes: List<Text> = ["no", "Nope", "never", "I wasn't", "I was not"]
+  others: List<Text> = ["idea", "doubt", "mind", "or", "maybe", "at Dunlin", "I don't recall"]
+  pieces = ayes + noes + others + ["sir"]
+  for first in ayes[..3] + noes[..3] {
+    for second in pieces {
+      for third in pieces {
+        side = if ayes.has(first) { ayes } else { noes }
+        is_plain = [second, third].all(piece => side.has(piece) or piece == "sir")
+        expect agreement("{first}, {second} {third}.")
+          == if is_plain { some(ayes.has(first)) } else { none }
+      }
+    }
+  }
+}
