@@ -36,6 +36,8 @@
 - Of time at sea he records only that you were in no harbor, and no company.
 - The first question needs a harbor and a witness.
 - He objects to denials, hedges and vague times, such as "around 11", and doesn't guess at them.
+- "But" only follows "nobody" or "alone". "I think" is let pass, and isn't taken for a hedge.
+- A yes-or-no question takes only a yes or a no. He objects to "no, I was at Dunlin".
 - The first clash ends the game. If several entries clash with your statement, he quotes the first in
   his notebook, where his evidence comes before your answers.
 - A preview that doesn't fit is shown a page at a time. Down turns the page, Enter works only on the

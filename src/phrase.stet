@@ -30,7 +30,7 @@ pub table Puzzle | reply: Str {
   unclear_name   | "I can't tell where that name ends."
 }
 
-type Idiom = sea | all_night | nobody_else | only | company | hedge | filler
+type Idiom = sea | all_night | nobody_else | only | company | exception | hedge | filler
 
 // An idiom has to come before any shorter one that it begins with.
 const idioms: List<(Text, Idiom)> = [
@@ -58,20 +58,35 @@ const idioms: List<(Text, Idiom)> = [
   ("only", :only),
   ("just", :only),
   ("with", :company),
-  ("but", :company),
+  ("but for", :exception),
+  ("but", :exception),
   ("not", :hedge),
   ("no", :hedge),
   ("never", :hedge),
-  ("wasn't", :hedge),
-  ("weren't", :hedge),
-  ("didn't", :hedge),
-  ("don't", :hedge),
-  ("can't", :hedge),
+  ("cannot", :hedge),
+  ("neither", :hedge),
+  ("nor", :hedge),
+  ("nowhere", :hedge),
+  ("anywhere", :hedge),
+  ("apart from", :hedge),
+  ("away from", :hedge),
+  ("far from", :hedge),
+  ("other than", :hedge),
+  ("rather than", :hedge),
+  ("instead of", :hedge),
   ("without", :hedge),
   ("except", :hedge),
   ("or", :hedge),
   ("maybe", :hedge),
   ("perhaps", :hedge),
+  ("probably", :hedge),
+  ("possibly", :hedge),
+  ("might", :hedge),
+  ("may have", :hedge),
+  ("could have", :hedge),
+  ("must have", :hedge),
+  ("i guess", :hedge),
+  ("i suppose", :hedge),
   ("i think", :filler),
   ("it was", :filler),
   ("that was", :filler),
@@ -85,6 +100,14 @@ const idioms: List<(Text, Idiom)> = [
   ("there", :filler),
   ("still", :filler),
 ]
+
+// Returns whether this is a word such as "wasn't", with its apostrophe or without.
+fn is_negated_verb(key: Str) -> Bool {
+  key.ends_with("n't")
+    or key.strip_suffix("nt") is some(verb)
+      and verb is "was" | "were" | "is" | "are" | "did" | "do" | "does" | "had" | "have" | "has"
+        | "could" | "would" | "should" | "must" | "ca" | "wo" | "ai"
+}
 
 fn is_preposition(key: Str) -> Bool {
   key is "at" | "in" | "on" | "inside" | "under" | "behind" | "to" | "from"
@@ -183,6 +206,7 @@ fn Parser.read_duration(edit self) -> Bool {
 }
 
 fn Parser.read_idiom(edit self) -> Bool {
+  if is_negated_verb(@key()) { fail Puzzle.hedged }
   (text, idiom) =
     idioms.first_where(((text, _)) => spells(@words, @position, text)) else return false
   match idiom {
@@ -194,6 +218,8 @@ fn Parser.read_idiom(edit self) -> Bool {
     :nobody_else => @phrase.is_everyone = true
     :only => @says_only = true
     :company => @is_naming = true
+    // "Nobody but Tom" says who was there. "Everyone but Tom" says who wasn't.
+    :exception => if @phrase.is_everyone { @is_naming = true } else { fail Puzzle.hedged }
     :hedge => fail Puzzle.hedged
     :filler => {}
   }
@@ -208,7 +234,9 @@ fn Parser.read_harbor(edit self) -> Bool {
   may_be_short = @key().size >= 3 and @is_between_parts() and ends_name(@key(1))
   short = Harbor.all.first_where(each => may_be_short and each.name.starts_with(@key()))
   harbor = harbor_named(@key()) else short else return false
-  if @key(-1) is "near" | "off" | "outside" and not @phrase.is_at_sea { fail Puzzle.vague }
+  is_short_of_it = @key(-1) is "near" | "off" | "outside" | "toward" | "towards"
+    or @key(-1) == "to" and @key(-2) is "close" | "way"
+  if is_short_of_it and not @phrase.is_at_sea { fail Puzzle.vague }
 
   if is_preposition(@key(-1)) and @setting.last()?.key == @key(-1) { _ = @setting.pop() }
   @harbors.push_unique(harbor)
@@ -275,11 +303,40 @@ pub fn parse(text: Str, expects_names: Bool) -> Phrase {
   phrase
 }
 
-// Returns whether the answer starts with a yes or a no, or none if it's neither.
+// A reply has to come before any shorter one that it begins with.
+const replies: List<(Text, Bool)> = [
+  ("no", false),
+  ("n", false),
+  ("nay", false),
+  ("nope", false),
+  ("never", false),
+  ("wrong", false),
+  ("not", false),
+  ("i wasn't", false),
+  ("i wasnt", false),
+  ("i was not", false),
+  ("yes", true),
+  ("y", true),
+  ("aye", true),
+  ("yeah", true),
+  ("yep", true),
+  ("correct", true),
+  ("indeed", true),
+  ("that's right", true),
+  ("it is", true),
+  ("i was", true),
+]
+
+// Returns whether the answer is a yes or a no, or none if any of it says something else.
 pub fn agreement(text: Str) -> Bool? {
-  match key_at(split(text), 0) {
-    "yes" | "y" | "aye" | "yeah" | "yep" | "correct" | "indeed" => true
-    "no" | "n" | "nay" | "nope" | "never" | "wrong" => false
-    else => none
+  words = split(text).filter(word => word.key is not ("," | "-" | "there" | "sir" | "officer"))
+  var agrees: Bool? = none, position = 0
+  while position < words.size {
+    (reply, is_yes) = try replies.first_where(((reply, _)) => spells(words, position, reply))
+    if agrees == (not is_yes) { return none }
+    agrees = is_yes
+    position += reply.words().count()
   }
+
+  agrees
 }
