@@ -70,3 +70,8 @@ test "an answer that only starts like a yes or a no is neither" {
   expect after(leading, [each("indeed not", "no doubt", "no idea", "yes, at Dunlin")])
     == "Yes or no."
 }
+
+test "he doesn't make an exact time out of part of what was said" {
+  answer = each("for 1.5 hours", "for three quarters of an hour", "for less than an hour")
+  expect after(scene(), ["Culver", answer]) == "Be exact, in hours and minutes."
+}
