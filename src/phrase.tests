@@ -154,3 +154,78 @@ test "an answer is a yes or a no just when all of it is" {
     }
   }
 }
+
+const exact_times: List<Text> = ["11:30", "half past one", "2am", "ten to one", "eleven thirty"]
+const exact_lengths: List<Text> = ["an hour", "20 minutes", "half an hour", "two hours"]
+
+test "no time or length of time is exact once a word has blurred it" {
+  blur = each(
+    "about",
+    "around",
+    "roughly",
+    "approximately",
+    "nearly",
+    "almost",
+    "over",
+    "under",
+    "less than",
+    "more than",
+    "at least",
+    "at most",
+    "close to",
+  )
+  for lead in ["", "Culver", "Culver until", "Culver for", "Culver with Tom for"] {
+    for exact in exact_times + exact_lengths + ["all night"] {
+      expect place("{lead} {blur} {exact}") fails _
+      expect place("{lead} {exact} {each("ish", "at the latest", "at most")}") fails _
+    }
+  }
+}
+
+test "a length of time is read whole, or else refused" {
+  var lengths: List<(Text, Int)> = [
+    ("quarter of an hour", 15),
+    ("three quarters of an hour", 45),
+    ("half of an hour", 30),
+    ("a hundred and twenty minutes", 120),
+    ("one hundred ten minutes", 110),
+  ]
+  for hours in 1..=4 {
+    for (fraction, minutes) in [("25", 15), ("5", 30), ("50", 30), ("75", 45)] {
+      lengths.push(("{hours}.{fraction} hours", 60 * hours + minutes))
+    }
+
+    lengths.push(("{hours} hours and a quarter", 60 * hours + 15))
+    lengths.push(("{hours} and a quarter hours", 60 * hours + 15))
+    for minutes in 1..60 {
+      lengths.push(("{hours} hours {minutes}", 60 * hours + minutes))
+      lengths.push(("{hours} hours and {minutes}", 60 * hours + minutes))
+      expect place("for {hours} hours and {minutes} minutes").duration == 60 * hours + minutes
+    }
+  }
+
+  for (text, minutes) in lengths {
+    for lead in ["", "Culver for"] {
+      phrase = place("{lead} {text}") catch _ { continue }
+      expect phrase.duration is none or phrase.duration == minutes
+      expect phrase.at is none and phrase.from is none and phrase.until is none
+    }
+  }
+}
+
+test "a range of lengths, or a length that shifts a time, isn't a length of stay" {
+  expect place(
+    each("1-2 hours", "for 1 to 2 hours", "until an hour past midnight", "an hour earlier")
+  ) fails _
+}
+
+test "exact times stay exact beside ordinary words" {
+  for exact in exact_times {
+    expect place("the Half Moon in Culver until {exact} and then home").until is not none
+  }
+
+  for exact in exact_lengths {
+    expect place("looking about for {exact} and a drink at 11:30").duration is not none
+    expect place("from 10 for {exact} with Two Fingers").duration is not none
+  }
+}
