@@ -36,6 +36,7 @@
 - Of time at sea he records only that you were in no harbor, and no company.
 - The first question needs a harbor and a witness.
 - He objects to denials, hedges and vague times, such as "around 11", and doesn't guess at them.
+- He also objects to a length of time that he can only partly read, such as "1.5 hours".
 - "But" only follows "nobody" or "alone". "I think" is let pass, and isn't taken for a hedge.
 - A yes-or-no question takes only a yes or a no. He objects to "no, I was at Dunlin".
 - The first clash ends the game. If several entries clash with your statement, he quotes the first in

@@ -1,6 +1,6 @@
 // Picks the place, the times and the companions out of a short phrase.
 import ./chart { Harbor }
-import ./spoken_time { duration_at, time_at }
+import ./spoken_time { blurs, duration_at, is_part_of_length, runs_on, time_at }
 import ./times { Minute, dawn, dusk }
 import ./wording { capitalized }
 import ./words { Word, key_at, spells, split }
@@ -23,6 +23,7 @@ pub data Phrase {
 pub table Puzzle | reply: Str {
   hedged         | "Tell me what did happen, not what didn't or might have."
   vague          | "Be exact, please."
+  inexact        | "Be exact, in hours and minutes."
   outside_night  | "The night ran from 9pm until 5am."
   two_harbors    | "One harbor at a time."
   two_times      | "One stretch of time, please."
@@ -179,7 +180,7 @@ fn Parser.read_time(edit self) -> Bool {
   is_start = marker is "from" | "since" | "between"
   is_end = marker is "until" | "till" | "til" | "to" | "-"
     or marker == "and" and @says_between and @phrase.until is none
-  is_vague = marker is "before" | "after" | "around" | "about" | "by" | "roughly"
+  is_vague = marker is "before" | "after" | "by" or blurs(@words, @position)
   is_marked = is_start or is_end or is_vague or marker == "at"
 
   reading = time_at(@words, if is_marked { @position + 1 } else { @position }) else return false
@@ -188,6 +189,7 @@ fn Parser.read_time(edit self) -> Bool {
     (is_marked or @is_between_parts()) and (ends_name(next) or @is_naming and starts_activity(next))
   if reading.may_be_name and not stands_alone { return false }
   if is_vague { fail Puzzle.vague }
+  if runs_on(@words, reading.end) { fail Puzzle.inexact }
   if marker == "between" { @says_between = true }
 
   edit slot = if is_start { @phrase.from } else if is_end { @phrase.until } else { @phrase.at }
@@ -197,8 +199,12 @@ fn Parser.read_time(edit self) -> Bool {
 }
 
 fn Parser.read_duration(edit self) -> Bool {
-  reading =
-    duration_at(@words, if @key() == "for" { @position + 1 } else { @position }) else return false
+  start = if @key() == "for" { @position + 1 } else { @position }
+  reading = duration_at(@words, start) else return false
+  is_inexact = blurs(@words, start - 1)
+    or runs_on(@words, reading.end)
+    or is_part_of_length(@words, start, reading.end)
+  if is_inexact { fail Puzzle.inexact }
   if @phrase.duration is not none { fail Puzzle.two_times }
   @phrase.duration = reading.value
   @position = reading.end
@@ -212,6 +218,7 @@ fn Parser.read_idiom(edit self) -> Bool {
   match idiom {
     :sea => @phrase.is_at_sea = true
     :all_night => {
+      if blurs(@words, @position - 1) or runs_on(@words, @position + 2) { fail Puzzle.inexact }
       set_time(edit @phrase.from, dusk)
       set_time(edit @phrase.until, dawn)
     }

@@ -177,7 +177,9 @@ test "no time or length of time is exact once a word has blurred it" {
   for lead in ["", "Culver", "Culver until", "Culver for", "Culver with Tom for"] {
     for exact in exact_times + exact_lengths + ["all night"] {
       expect place("{lead} {blur} {exact}") fails _
-      expect place("{lead} {exact} {each("ish", "at the latest", "at most")}") fails _
+      for ending in ["ish", "at the latest", "at most"] {
+        expect place("{lead} {exact} {ending}") fails _
+      }
     }
   }
 }
@@ -197,6 +199,7 @@ test "a length of time is read whole, or else refused" {
 
     lengths.push(("{hours} hours and a quarter", 60 * hours + 15))
     lengths.push(("{hours} and a quarter hours", 60 * hours + 15))
+    lengths.push(("{hours} and a half hours", 60 * hours + 30))
     for minutes in 1..60 {
       lengths.push(("{hours} hours {minutes}", 60 * hours + minutes))
       lengths.push(("{hours} hours and {minutes}", 60 * hours + minutes))

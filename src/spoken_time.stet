@@ -155,3 +155,34 @@ pub fn duration_at(words: [Word], at: Int) -> Reading? {
 
   Reading { value: minutes, end }
 }
+
+// Returns whether a time that comes after this word is only near the truth.
+pub fn blurs(words: [Word], at: Int) -> Bool {
+  key_at(words, at) is "about" | "around" | "roughly" | "approximately" | "nearly" | "almost"
+      | "over" | "under" | "than" | "least" | "most" | "past" | "gone"
+    or spells(words, at - 1, "close to")
+}
+
+// Returns whether the words from `end` on change the time or the length that they follow.
+pub fn runs_on(words: [Word], end: Int) -> Bool {
+  next = key_at(words, end)
+  is_minutes_word(next)
+    or is_hours_word(next)
+    or [
+      "ish", "at most", "at least", "at the latest", "at the earliest", "and a quarter",
+      "and a half",
+    ].any(ending => spells(words, end, ending))
+}
+
+// Returns whether the length that was read from `at` up to `end` is only part of what was said, as
+// "an hour" is in "three quarters of an hour" or "an hour past midnight".
+pub fn is_part_of_length(words: [Word], at: Int, end: Int) -> Bool {
+  before = key_at(words, at - 1)
+  is_joined = before is "and" | "to" | "-"
+    and (key_at(words, at - 2) == "hundred" or number(words, at - 2) is not none)
+  after = if key_at(words, end) == "and" { end + 1 } else { end }
+  is_joined
+    or before is "of" | "half" | "hundred"
+    or number(words, after) is not none
+    or key_at(words, end) is "past" | "earlier" | "ago"
+}
