@@ -75,3 +75,9 @@ test "he doesn't make an exact time out of part of what was said" {
   answer = each("for 1.5 hours", "for three quarters of an hour", "for less than an hour")
   expect after(scene(), ["Culver", answer]) == "Be exact, in hours and minutes."
 }
+
+test "a length and an end together say when a stay began" {
+  expect after(scene(), ["Culver for 2 hours until midnight", "alone"])
+    == "I was at Culver from 10:00pm until 12:00am, alone."
+  expect after(scene(), ["Culver for 5 minutes until midnight"]) == "I'm asking about 11:00pm."
+}
