@@ -84,6 +84,16 @@ fn Draft.take_place(edit self, said: Phrase) {
 }
 
 fn Draft.take_times(edit self, said: Phrase, blank: Blank) {
+  // He drops no time that the answer gave, and changes none.
+  claim if succeeds {
+    (if said.from is some(from) { @span?.from == from })
+      and (if said.until is some(until) { @span?.until == until })
+      and (if said.at is some(at) { @span is some(span) and span.covers(at) })
+      and if said.duration is some(minutes) {
+        @span is some(span) and span.until - span.from == minutes
+      }
+  }
+
   // A bare time says when a stay ended, if that's what he asked, and otherwise when it was.
   is_bare_end = blank is :end and said.from is none and said.until is none and said.duration is none
   start: Minute? = if is_bare_end { none } else { said.from else said.at }

@@ -81,3 +81,11 @@ test "a length and an end together say when a stay began" {
     == "I was at Culver from 10:00pm until 12:00am, alone."
   expect after(scene(), ["Culver for 5 minutes until midnight"]) == "I'm asking about 11:00pm."
 }
+
+test "times that agree are taken together, and times that don't are refused" {
+  agreeing = each("at 11 from 10 until 12", "from 10 until 12 for 2 hours", "at 10 for 2 hours")
+  expect after(scene(), ["Culver {agreeing}", "alone"])
+    == "I was at Culver from 10:00pm until 12:00am, alone."
+  expect after(scene(), [each("at 9 from 10 until 12", "from 10 until 12 for an hour")])
+    == Puzzle.two_times.reply
+}
