@@ -44,6 +44,8 @@ src/nights.stet defines that, apart from the officer's own reasoning.
   that room, and drawing the page, are only tested.
 - Once a name has been picked out of a phrase, if it's spelled just as one that he knows, it's that
   person, whoever else he knows.
+- Once an answer's times have been picked out, he objects or else keeps them all: its start, its
+  end, its length and any minute that it names. Which ones he accepts is only tested.
 - Rowing times, which are a constant table of whole minutes, are the same both ways, and no detour
   is quicker.
 

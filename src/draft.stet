@@ -100,7 +100,12 @@ fn Draft.take_times(edit self, said: Phrase, blank: Blank) {
   end = if is_bare_end { said.at } else { said.until }
   if start is none and end is none and said.duration is none { return }
 
-  from = start else @span?.from else end else fail Objection { reply: "Starting when?" }
+  from = if start is none and end is some(last) and said.duration is some(minutes) {
+    Minute.of(last - minutes) else fail Puzzle.outside_night
+  } else {
+    start else @span?.from else end else fail Objection { reply: "Starting when?" }
+  }
+
   until = if said.duration is some(minutes) and end is none {
     Minute.of(from + minutes) else fail Puzzle.outside_night
   } else {
@@ -112,6 +117,8 @@ fn Draft.take_times(edit self, said: Phrase, blank: Blank) {
   }
 
   span = Span { from, until }
+  if said.duration is some(minutes) and minutes != until - from { fail Puzzle.two_times }
+  if said.at is some(at) and not span.covers(at) { fail Puzzle.two_times }
   if @asked_minute is some(asked) and not span.covers(asked) {
     fail Objection { reply: "I'm asking about {clock(asked)}." }
   }
