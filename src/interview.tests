@@ -229,3 +229,10 @@ test "denying that you were at the landing isn't a confession" {
     each("I wasnt at Ashwick", "anywhere but Ashwick") + " until 2:10 with Tom"
   ) fails Objection { .. }
 }
+
+test "a short stay isn't a denial of the mate that you were seen with" {
+  var game = Interview.new(0)
+  game.answer("Culver for 0 minutes with Tom")
+  game.answer(each("the inn for just 1 minute", "enjoying myself for 1 minute") + " with Ann")
+  expect game.number == 3
+}
