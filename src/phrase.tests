@@ -232,3 +232,30 @@ test "exact times stay exact beside ordinary words" {
     expect place("from 10 for {exact} with Two Fingers").duration is not none
   }
 }
+
+test "a list is everyone only if the word that limits it is about the people" {
+  limit = each("just", "only")
+  others: List<Text> = ["fishing", "at Culver", "for an hour", "until 2", "from 10", "20 minutes"]
+  for other in others {
+    for text in [
+      "{limit} {other} with Tom",
+      "with Tom {limit} {other}",
+      "with Tom, {limit} {other}",
+      "by the fire myself {other} with Tom",
+      "{other} with Tom and myself",
+    ] {
+      expect place(text).names == ["Tom"] and not place(text).is_everyone
+    }
+
+    for company in [
+      "{limit} with Tom",
+      "with {limit} Tom",
+      "with Tom {limit}",
+      "{limit} me, with Tom",
+    ] {
+      expect place("{other} {company}").names == ["Tom"] and place("{other} {company}").is_everyone
+    }
+  }
+
+  expect people(each("{limit} myself", "by myself")) == Phrase { is_everyone: true }
+}
