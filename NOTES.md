@@ -29,6 +29,7 @@
   "your aunt" is "my aunt". He objects to a name that he couldn't read back, such as "Tom Since 10".
 - Two harbors may each have a place of the same name, so made-up places never cause a clash.
 - When he asks you to name everyone, your list is everyone. Names that you offer unasked needn't be.
+- "Just" or "only" makes a list everyone when it's about the people, as in "with just Tom".
 - A companion is with you for the whole of a stay, and has to row between harbors as you do.
 - A witness was in the harbor where he saw something, and is one person like any other. The preview
   says where he was as soon as you name him, even in part, as in "the baker".

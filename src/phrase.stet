@@ -52,10 +52,11 @@ const idioms: List<(Text, Idiom)> = [
   ("all alone", :nobody_else),
   ("alone", :nobody_else),
   ("by myself", :nobody_else),
-  ("myself", :nobody_else),
   ("on my own", :nobody_else),
   ("just me", :nobody_else),
   ("only me", :nobody_else),
+  ("just myself", :nobody_else),
+  ("only myself", :nobody_else),
   ("only", :only),
   ("just", :only),
   ("with", :company),
@@ -94,6 +95,7 @@ const idioms: List<(Text, Idiom)> = [
   ("of course", :filler),
   ("i", :filler),
   ("me", :filler),
+  ("myself", :filler),
   ("we", :filler),
   ("was", :filler),
   ("were", :filler),
@@ -223,7 +225,8 @@ fn Parser.read_idiom(edit self) -> Bool {
       set_time(edit @phrase.until, dawn)
     }
     :nobody_else => @phrase.is_everyone = true
-    :only => @says_only = true
+    // As in "only with Tom" or "with Tom only", but not "with Tom for only an hour".
+    :only => if @key(1) == "with" or @is_naming and @key(1) is "" | "," { @says_only = true }
     :company => @is_naming = true
     // "Nobody but Tom" says who was there. "Everyone but Tom" says who wasn't.
     :exception => if @phrase.is_everyone { @is_naming = true } else { fail Puzzle.hedged }
@@ -253,6 +256,7 @@ fn Parser.read_harbor(edit self) -> Bool {
 
 fn Parser.read_plain_word(edit self) {
   word = @words[@position]
+  follows_only = @key(-1) is "only" | "just"
   @position += 1
   if @is_naming and word.key is "and" | "," | "-" { return @end_name() }
   if @is_naming and (is_preposition(word.key) or starts_activity(word.key)) {
@@ -260,6 +264,7 @@ fn Parser.read_plain_word(edit self) {
     @is_naming = false
   }
 
+  if @is_naming and follows_only { @says_only = true }
   if @is_naming { @name.push(word) } else if word.key is not ("," | "-") { @setting.push(word) }
 }
 
