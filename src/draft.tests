@@ -89,3 +89,10 @@ test "times that agree are taken together, and times that don't are refused" {
   expect after(scene(), [each("at 9 from 10 until 12", "from 10 until 12 for an hour")])
     == Puzzle.two_times.reply
 }
+
+test "a made-up place doesn't move you" {
+  expect after(scene(), ["the Pig and Eel", "Culver", "11", "alone"])
+    == "I was at Culver (the Pig and Eel) at 11:00pm, alone."
+  expect after(scene(), ["the Rowing Club in Culver", "11", "alone"])
+    == "I was at Culver (the Rowing Club) at 11:00pm, alone."
+}
