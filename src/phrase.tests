@@ -259,3 +259,32 @@ test "a list is everyone only if the word that limits it is about the people" {
 
   expect people(each("{limit} myself", "by myself")) == Phrase { is_everyone: true }
 }
+
+test "an inn keeps its name, whichever part of a harbor's name or time of day is in it" {
+  var signs = List<Text>()
+  for harbor in Harbor.all {
+    for size in 3..harbor.title.size {
+      short = harbor.title[..size]
+      signs.append(["the Pig and {short}", "{short} and Pie", "the {short} and Pie"])
+    }
+  }
+
+  for word in ["Dawn", "Dusk", "Midnight", "Two", "Ten"] { signs.push("the Fox and {word}") }
+  for sign in signs + ["the Rowing Club"] {
+    expect place(sign) == Phrase { setting: sign }
+    expect place("at {sign} in Culver") == Phrase { harbor: :culver, setting: sign }
+  }
+}
+
+test "a harbor that you were in is never dropped for the sea" {
+  for (sea, idiom) in idioms {
+    if idiom is not :sea { continue }
+    for ashore in ["{sea} at Culver", "{sea}, in Culver", "Culver, then {sea}"] {
+      expect place(ashore) fails _
+    }
+
+    for way in ["from", "to", "off", "near", "past", "out of", "towards", "between Dunlin and"] {
+      expect place("{sea} {way} Culver").is_at_sea
+    }
+  }
+}
