@@ -34,7 +34,9 @@
 - A witness was in the harbor where he saw something, and is one person like any other. The preview
   says where he was as soon as you name him, even in part, as in "the baker".
 - You can be alone in a harbor where someone else was seen.
-- Of time at sea he records only that you were in no harbor, and no company.
+- Of time at sea he records only that you were in no harbor, and no company. He objects to an answer
+  that puts you in a harbor as well, such as "rowing at Culver".
+- A harbor's full name means that harbor even inside a made-up one, as in "the Dunlin Arms".
 - The first question needs a harbor and a witness.
 - He objects to denials, hedges and vague times, such as "around 11", and doesn't guess at them.
 - He also objects to a length of time that he can only partly read, such as "1.5 hours".

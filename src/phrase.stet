@@ -26,6 +26,7 @@ pub table Puzzle | reply: Str {
   inexact        | "Be exact, in hours and minutes."
   outside_night  | "The night ran from 9pm until 5am."
   two_harbors    | "One harbor at a time."
+  sea_and_harbor | "At sea or in a harbor? One at a time."
   two_times      | "One stretch of time, please."
   pronoun        | "Names, please."
   unclear_name   | "I can't tell where that name ends."
@@ -140,14 +141,16 @@ type Parser {
   name: List<Word> = [],
   setting: List<Word> = [],
   says_only: Bool = false,
+  says_ashore: Bool = false,   // A harbor was given as a place, and not as part of a crossing.
   says_between: Bool = false,  // A time has come after "between", so "and" can bring its end.
 }
 
 fn Parser.key(self, offset: Int = 0) -> Str { key_at(@words, @position + offset) }
 
-// Returns whether the next word would start a new part of the phrase, and not continue one.
+// Returns whether the next word would start a new part of the phrase, and not continue one, as
+// "Eel" does in "the Pig and Eel".
 fn Parser.is_between_parts(self) -> Bool {
-  not @is_naming and (@setting.is_empty() or ends_name(@key(-1)))
+  not @is_naming and (@setting.is_empty() or ends_name(@key(-1)) and @key(-1) != "and")
 }
 
 fn Parser.end_name(edit self) {
@@ -217,6 +220,7 @@ fn Parser.read_idiom(edit self) -> Bool {
   if is_negated_verb(@key()) { fail Puzzle.hedged }
   (text, idiom) =
     idioms.first_where(((text, _)) => spells(@words, @position, text)) else return false
+  if idiom is :sea and @key(-1) == "the" { return false }  // as in "the Rowing Club"
   match idiom {
     :sea => @phrase.is_at_sea = true
     :all_night => {
@@ -241,12 +245,15 @@ fn Parser.read_idiom(edit self) -> Bool {
 // A harbor can be cut to its first three letters or more, where that can't be part of a name.
 fn Parser.read_harbor(edit self) -> Bool {
   if @is_naming and @key(-1) == "of" { return false }  // as in "the vicar of Culver"
-  may_be_short = @key().size >= 3 and @is_between_parts() and ends_name(@key(1))
+  may_be_short =
+    @key().size >= 3 and @is_between_parts() and ends_name(@key(1)) and @key(1) != "and"
   short = Harbor.all.first_where(each => may_be_short and each.name.starts_with(@key()))
   harbor = harbor_named(@key()) else short else return false
   is_short_of_it = @key(-1) is "near" | "off" | "outside" | "toward" | "towards"
     or @key(-1) == "to" and @key(-2) is "close" | "way"
   if is_short_of_it and not @phrase.is_at_sea { fail Puzzle.vague }
+  is_on_course = @key(-1) is "from" | "to" | "for" | "of" | "past" | "between" | "and"
+  if not (is_short_of_it or is_on_course) { @says_ashore = true }
 
   if is_preposition(@key(-1)) and @setting.last()?.key == @key(-1) { _ = @setting.pop() }
   @harbors.push_unique(harbor)
@@ -291,6 +298,8 @@ fn read_phrase(text: Str, expects_names: Bool) -> Phrase {
   var phrase = take parser.phrase
   phrase.setting = trimmed(parser.setting)
   if parser.says_only and not phrase.names.is_empty() { phrase.is_everyone = true }
+
+  if phrase.is_at_sea and parser.says_ashore { fail Puzzle.sea_and_harbor }
 
   // Someone who is "rowing from Culver to Dunlin" is in neither.
   if not phrase.is_at_sea {
