@@ -373,3 +373,9 @@ test "the ending lists every stay that you told him of" {
   rows = stops.map(stop => "{stop.span.digits()} {stop.harbor.title} {stop.note}")
   expect told.ends_with(squeezed(rows.join(" "))) and told.contains("thevicar")
 }
+
+test "an accusation isn't hidden behind the chart in a narrow window" {
+  var desk = Desk.new((60, 24))
+  screen = desk.press("\r\tCulver for 5 minutes with Hetty\r")
+  expect screen.contains("“The sexton saw Hetty at Ashwick at 2:05am.”")
+}
