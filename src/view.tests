@@ -379,3 +379,23 @@ test "an accusation isn't hidden behind the chart in a narrow window" {
   screen = desk.press("\r\tCulver for 5 minutes with Hetty\r")
   expect screen.contains("“The sexton saw Hetty at Ashwick at 2:05am.”")
 }
+
+test "whatever he says next is on screen, however often you've looked at the chart" {
+  set_time_limit(120s)
+  for seed in 0..6 {
+    var rng = random.new(seed), desk = Desk.new((40 + 6 * seed, 24))
+    liar = Liar.new(desk.app.game.real, seed)
+    var screen = desk.press("{"\t".repeat(seed)}\r")
+    while desk.app.game.stage is :asking(_, _) {
+      said = desk.app.game.transcript.last() else panic("he asked nothing")
+      expect squeezed(screen).contains(squeezed(said.text))
+      _ = desk.press("\t".repeat(rng.below(3)))
+      has_begun = desk.app.game.stage is :asking(asked, current) and current != asked.draft
+      screen = if has_begun and rng.chance(0.1) {
+        desk.press("\x1b")
+      } else {
+        desk.press("{pasted(liar.reply(desk.app.game))}\r")
+      }
+    }
+  }
+}
