@@ -48,7 +48,8 @@
   last one, and an edit that changes the preview goes back to the first.
 - He takes no answer in a window that can't hold his sightings, what he has just asked and two rows
   of preview. 80 by 24 always can, though a question that quotes a huge name may lose its start.
-  In a narrow window you may still answer with the chart in the question's place.
+  In a narrow window you may still answer with the chart in the question's place, but it gives way
+  to whatever he says next.
 - At most the last two questions stay on screen with the current one, and there's no scrolling back.
 - On the chart, you stay put between two mentions of one harbor unless you said otherwise, and a
   crossing takes all the time between its two stays.

@@ -47,10 +47,15 @@ pub fn App.submit(edit self, page: Page) {
     return
   }
 
-  (@typed, @refused, @bookmark) = ("", none, Bookmark.new())
+  @listen()
 }
 
 pub fn App.start_over(edit self) {
   @game.start_over()
-  (@typed, @refused, @bookmark) = ("", none, Bookmark.new())
+  @listen()
+}
+
+// Clears the answer away, and the chart too if it would hide what he says next.
+fn App.listen(edit self) {
+  (@typed, @refused, @bookmark, @prefers_chart) = ("", none, Bookmark.new(), false)
 }

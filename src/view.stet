@@ -68,7 +68,10 @@ fn briefing(edit app: App, columns: Size) {
     )
   }))
 
-  if ui.is_pressed(:enter, help: "face him") { app.is_briefing = false }
+  if ui.is_pressed(:enter, help: "face him") {
+    (app.is_briefing, app.prefers_chart) = (false, false)
+  }
+
   if ui.is_pressed(:char('q'), help: "quit") { ui.quit() }
   ui.key_help()
 }
