@@ -399,3 +399,7 @@ test "whatever he says next is on screen, however often you've looked at the cha
     }
   }
 }
+
+test "a narrow window has the rowing times to Fulmar" {
+  expect squeezed(Desk.new((30, 30)).press("\r\t")).contains("Ashwick·2550554020")
+}
