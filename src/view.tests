@@ -1,5 +1,6 @@
 // A Session runs the view with no terminal.
 import random
+import ./chart { Harbor, rowing_minutes }
 import ./liar { Liar }
 import ./story
 
@@ -402,4 +403,31 @@ test "whatever he says next is on screen, however often you've looked at the cha
 
 test "a narrow window has the rowing times to Fulmar" {
   expect squeezed(Desk.new((30, 30)).press("\r\t")).contains("Ashwick·2550554020")
+}
+
+test "in any window in which he takes an answer, every rowing time can be read" {
+  set_time_limit(120s)
+  var playable = 0
+  for columns in 19..=75 {
+    for rows in [18, 24, 40] {
+      var desk = Desk.new((columns, rows))
+      if squeezed(desk.press("\r")).contains(squeezed(too_small)) { continue }
+      playable += 1
+      lines = desk.press("\t").lines().map(line => line.words().map(word => "{word}"))
+      expect lines.any(
+        words => words.size >= 6
+          and Harbor.all.all(to => to.title.starts_with(words.last_items(6)[Int(to)]))
+      )
+      for from in Harbor.all {
+        minutes = Harbor.all.map(to => if to == from { "·" } else { "{rowing_minutes(from, to)}" })
+        expect lines.any(
+          words => words.size >= 7
+            and words.last_items(6) == minutes
+            and from.title.starts_with(words[words.size - 7])
+        )
+      }
+    }
+  }
+
+  expect playable > 100
 }
