@@ -49,14 +49,21 @@ pub fn draw_harbors(edit frame: Frame) {
   }
 }
 
+// A frame that's narrower than the chart gets shorter names, so that it loses none of the times.
 pub fn draw_rowing_table(edit frame: Frame, top: Int) {
-  frame.put(1, top, "Minutes' row", muted)
+  is_narrow = frame.columns < width
+  (margin, name_width, cell_width) = if is_narrow { (0, 2, 3) } else { (1, 12, 4) }
+  left = margin + name_width
+  if not is_narrow { frame.put(margin, top, "Minutes' row", muted) }
   for index, from in Harbor.all {
-    frame.put(14 + 4 * index, top, from.title.first_bytes(3), muted)
-    frame.put(1, top + 1 + index, from.title, plain)
+    heading = from.title.first_bytes(cell_width - 1)
+    frame.put(left + cell_width * index, top, heading.pad_start(cell_width), muted)
+    frame.put(margin, top + 1 + index, from.title.first_bytes(name_width), plain)
     for column, to in Harbor.all {
-      cell = if from == to { "  ·" } else { "{rowing_minutes(from, to)}".pad_start(3) }
-      frame.put(14 + 4 * column, top + 1 + index, cell, Style { dim: from == to })
+      cell = if from == to { "·" } else { "{rowing_minutes(from, to)}" }
+      frame.put(left + cell_width * column, top + 1 + index, cell.pad_start(cell_width), Style {
+        dim: from == to,
+      })
     }
   }
 }

@@ -402,7 +402,7 @@ test "whatever he says next is on screen, however often you've looked at the cha
 }
 
 test "a narrow window has the rowing times to Fulmar" {
-  expect squeezed(Desk.new((30, 30)).press("\r\t")).contains("Ashwick·2550554020")
+  expect squeezed(Desk.new((30, 30)).press("\r\t")).contains("As·2550554020")
 }
 
 test "in any window in which he takes an answer, every rowing time can be read" {
