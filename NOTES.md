@@ -8,7 +8,16 @@
   place, such as an inn, is somewhere in a harbor, and he asks which.
 - **Is his evidence a secret?** Here it isn't. You know when you were seen, so a loss is never luck.
 - **Does an Enter that's typed ahead count?** It does. If it arrives together with the answer, the
-  preview has to fit the window, but it may be gone before the terminal has drawn it.
+  preview has to fit the window, but it may be gone before the terminal has drawn it. Keys typed
+  ahead count after an arrest too, where R, N or Q dismisses the accusation. He could instead ignore
+  keys for a moment after each change, which would drop some of a fast typist's.
+- **Can a companion be there for part of a stay?** Not in one answer. His "Who was with you all that
+  while?" takes your list as everyone at every minute, so if your mate was seen with you and then
+  left, you have to end the stay there. He could instead ask only about the minute in question.
+- **Is "Tom" the same person as "a friend of Tom"?** He is, if that's the only known name with Tom in
+  it, and "Old Tom and Tom" is one person too. The preview shows it. He could instead ask which.
+- **Should the ending wait for a big enough window?** It doesn't. Below 38 columns the charts are cut
+  on the right, and below about 17 rows the lists of stays are hidden, until you enlarge it.
 
 ## Rules that must always hold
 1. I'm accused only when my statements and his evidence can't all be true.
@@ -39,7 +48,9 @@
 - A harbor's full name means that harbor even inside a made-up one, as in "the Dunlin Arms".
 - The first question needs a harbor and a witness.
 - He objects to denials, hedges and vague times, such as "around 11", and doesn't guess at them.
+  He knows them by lists of words, so an unusual one can get past him, and shows in the preview.
 - He also objects to a length of time that he can only partly read, such as "1.5 hours".
+- A length of time with an end and no start counts back from the end. Times that disagree are refused.
 - "But" only follows "nobody" or "alone". "I think" is let pass, and isn't taken for a hedge.
 - A yes-or-no question takes only a yes or a no. He objects to "no, I was at Dunlin".
 - The first clash ends the game. If several entries clash with your statement, he quotes the first in

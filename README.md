@@ -44,8 +44,9 @@ src/nights.stet defines that, apart from the officer's own reasoning.
   that room, and drawing the page, are only tested.
 - Once a name has been picked out of a phrase, if it's spelled just as one that he knows, it's that
   person, whoever else he knows.
-- Once an answer's times have been picked out, he objects or else keeps them all: its start, its
-  end, its length and any minute that it names. Which ones he accepts is only tested.
+- The step that puts an answer's times into a statement either objects or keeps them all: the start,
+  the end, the length and any minute that was named. Picking them out of your words, and which ones
+  he accepts, are only tested.
 - Rowing times, which are a constant table of whole minutes, are the same both ways, and no detour
   is quicker.
 
@@ -63,6 +64,7 @@ The proofs are about calls that return, and don't rule out a panic.
   terminal had shown it before an Enter that you typed ahead.
 - That a name means the same person when it's typed back in any form that he shows, alone or in a
   list.
+- That he asks all 14 questions before he lets you go.
 - That every night can be survived, and every question has a safe answer, with room to give it at
   80 by 24.
 - That the drawn night could have happened, and agrees with where you said you were and with whom.
