@@ -66,3 +66,12 @@ test "lengths of time" {
   expect length_of("a minute") == 1 and length_of("a quarter of an hour") == 15
   expect length_of(each("20", "a drink")) is none
 }
+
+test "one digit after the point isn't a number of minutes" {
+  for hour in [9, 10, 11, 12, 1, 2, 3, 4] {
+    for digit in 0..=9 {
+      expect time_of("{hour}.{digit}") == "outside" and time_of("{hour}:{digit}") == "outside"
+      expect time_of("{hour}.0{digit}") == time_of("{hour} {digit}")
+    }
+  }
+}
