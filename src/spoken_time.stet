@@ -71,6 +71,9 @@ fn clock_reading(words: [Word], at: Int) -> Reading? {
   var suffix = key[bare.size..], hour = 0, minute = 0, end = at + 1
   if bare.cut(':') is (hours, some(minutes)) {
     (hour, minute) = (try digits(hours), try digits(minutes))
+
+    // No clock shows "11.5", which might mean 11:05, 11:30 or 11:50.
+    if minutes.size != 2 { return Reading { value: dawn + 1, end } }
   } else if bare.size > 2 and digits(bare) is some(both) {
     (hour, minute) = (both / 100, both % 100)
   } else {
