@@ -1,5 +1,6 @@
 // A Session runs the view with no terminal.
 import random
+import ./cast
 import ./chart { Harbor, rowing_minutes }
 import ./liar { Liar }
 import ./story
@@ -430,4 +431,73 @@ test "in any window in which he takes an answer, every rowing time can be read" 
   }
 
   expect playable > 100
+}
+
+// Faces him on night 7, and gives these answers.
+fn Desk.after(answers: [Text], size: (Int, Int) = (80, 24)) -> Desk {
+  var desk = Desk { app: App.new(7), session: ui.Session.new(size) }
+  for answer in [""] + answers { _ = desk.press("{answer}\r") }
+  desk
+}
+
+// After these answers, question 7 asks who was with you at 1:55am, and that was just `companion`.
+fn opening(companion: Str = "Tom") -> List<Text> {
+  [
+    "Culver until 2 with only {companion}",
+    "the inn until 11 with only Silas",
+    "at sea",
+    "the chapel until 3:10 alone",
+    "Brackby",
+    "at sea",
+  ]
+}
+
+// Gives an answer that has to cost nothing, clears it away, and returns his objection to it.
+fn Desk.objection_to(edit self, answer: Str) -> Text {
+  before = copy @app.game
+  shown = preview_on(@press("{answer}\r"))
+  expect @app.refused == answer and @app.game.stage == before.stage
+  expect @app.game.transcript == before.transcript and @app.game.book.entries == before.book.entries
+  _ = @press("\x15")
+  shown
+}
+
+fn Desk.last_companions(self) -> List<Text> { cast.names_in(@app.game.book.entries.last_items(1)) }
+
+test "calling him sir or officer adds nobody to the story" {
+  var desk = Desk.after(opening())
+  expect desk.press("").contains("1:55am")
+  expect desk.press("Tom, sir\rCulver, officer\r").contains("Question 8 of 14")
+  expect desk.last_statement().map(sentence)
+    == "I was at Culver at 1:55am, with Tom and nobody else."
+}
+
+test "he objects to a name with a remark in it, and the question stands" {
+  var desk = Desk.after(opening())
+  for (answer, name) in [
+    ("Tom again", "Tom Again"),
+    ("Tom too", "Tom Too"),
+    ("Tom sir", "Tom Sir"),
+    ("the same", "the same"),
+    ("Tom, as before", "As Before"),
+  ] {
+    expect desk.objection_to(answer).contains(squeezed("‘{name}’"))
+  }
+
+  expect desk.press("").contains("Question 7 of 14")
+  expect desk.press("Tom\rCulver\r").contains("Question 8 of 14")
+}
+
+test "stray words aren't witnesses, though Sir John and the officer may be" {
+  var desk = Desk.after([])
+  for (answer, name) in [
+    ("Culver with Tom 1-2", "Tom 1"),
+    ("Culver until 2 with Tom and then Ann", "Then Ann"),
+    ("Culver until 2 with Tom, who is my cousin", "Who Is My Cousin"),
+  ] {
+    expect desk.objection_to(answer).contains(squeezed("‘{name}’"))
+  }
+
+  _ = desk.press("Culver until 2 with Sir John, Thomas and the officer\r")
+  expect desk.last_companions() == ["Sir John", "Thomas", "the officer"]
 }
