@@ -91,3 +91,67 @@ test "he refuses a name that would be another word once it's written down" {
 }
 
 test "a name has no invisible part" { expect heard("T\u{34f}om\u{fe0f}") == ["Tom"] }
+
+// Returns his objection to this answer, when he has asked who was with you.
+fn objection_to(answer: Str) -> Text? {
+  _ = Draft.about(120, [:company]).with_answer(answer, []) catch e { return e.reply }
+  none
+}
+
+// Returns each way to put one more part among these.
+fn with_inserted(parts: [Text], extra: Text) -> List<List<Text>> {
+  List.filled_by(parts.size + 1, at => parts[..at] + [extra] + parts[at..])
+}
+
+test "sir or officer, set off by commas, changes no answer to any question" {
+  address = each("sir", "Sir.", "officer", "OFFICER!", "sir, officer")
+  answers: List<Text> = [
+    "Tom",
+    "Tom only",
+    "Tom, Ann",
+    "alone",
+    "cul",
+    "the inn, Culver, until 2, with Tom",
+    "at sea",
+    "11",
+    "for an hour",
+    "yes",
+    "no, I wasn't",
+  ]
+  for blank in draft.Blank.all {
+    asked = Draft { wants: [blank], allows_sea: true }
+    for answer in answers {
+      plain: Draft? = asked.with_answer(answer, []) catch _ { none }
+      for parts in with_inserted(answer.split(',').map(part => "{part}"), address) {
+        polite: Draft? = asked.with_answer(parts.join(", "), []) catch _ { none }
+        expect polite == plain
+      }
+    }
+  }
+}
+
+test "a name with a digit or a remark anywhere in it is quoted back, wherever it's listed" {
+  stray = each("again", "too", "also", "then", "as", "who", "same", "him", "them", "B2", "٣")
+  names = with_inserted(["Old", "Tom"], capitalized(stray)).map(parts => parts.join(" "))
+  for name in names + [capitalized(stray), "my {stray}", "Sir", "Old Tom Sir"] {
+    for people in with_inserted(["Ann", "the vicar"], name) {
+      expect objection_to(people.join(" and ")) is some(reply) and reply.contains("‘{name}’")
+    }
+  }
+}
+
+test "any other words make a name, even ones that have a remark's letters in them" {
+  name = each(
+    "Thomas",
+    "Tooley",
+    "Samuel",
+    "Athena",
+    "Nasir",
+    "Sir John",
+    "Officer Dibble",
+    "the officer",
+  )
+  for people in with_inserted(["Ann", "the vicar"], name) {
+    expect heard(people.join(each(", ", " and "))) == people
+  }
+}
