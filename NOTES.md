@@ -25,8 +25,8 @@
    the ones that clash.
 3. If I survive, my story could have happened. He misses no clash.
 4. Rowing times are whole minutes, never change, and no detour beats them.
-5. He writes down only what I was shown before I pressed Enter. An answer that he can't follow
-   costs me nothing.
+5. He writes down only what I was shown before I pressed Enter. An answer that he objects to costs
+   me nothing.
 6. Every night can be survived, and every question has a safe answer.
 
 ## Other rules
@@ -35,7 +35,12 @@
 - One name is one person, and two names are two people. Case, "the", "my", "your" and an opening "a"
   don't matter, and part of a name means the one known person that it fits.
 - A name that he has written down means the same person when it's typed back as he shows it, so
-  "your aunt" is "my aunt". He objects to a name that he couldn't read back, such as "Tom Since 10".
+  "your aunt" is "my aunt". He objects to a name that he couldn't read back, such as "Tom Since Ten".
+- "Sir" or "officer" is dropped from any answer if it stands alone between commas, or between a comma
+  and either end. A companion who's called just "officer" is written as "the officer", so that he
+  isn't dropped when you type him back in a list.
+- He objects to a name that holds a digit, ends in the word "sir", or holds one of the whole words
+  again, too, also, then, as, who, same, him and them. He quotes the name. "Nasir" is a name.
 - Two harbors may each have a place of the same name, so made-up places never cause a clash.
 - When he asks you to name everyone, your list is everyone. Names that you offer unasked needn't be.
 - "Just" or "only" makes a list everyone when it's about the people, as in "with just Tom".

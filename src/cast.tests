@@ -38,7 +38,7 @@ fn cast_after(answers: [Text]) -> List<Text> {
 const awkward_words = """
   Tom old aunt b the a an my your his some of and , - with only was near playing Culver cul
   between since until till by to past half quarter hour hours minutes one ten twenty 3 11.30 pm
-  dawn all night ı ſtill ǆo ß é e\u{301} T\u{34f}om 1a.m-x m-x o’dea
+  sir officer too dawn all night ı ſtill ǆo ß é e\u{301} T\u{34f}om 1a.m-x m-x o’dea
   """
 
 fn jumble(edit rng: Rng) -> Text {
@@ -83,7 +83,7 @@ test "two names aren't read as a time when they're listed together" {
 
 test "a time doesn't become part of a name" {
   expect heard("Tom until 2 drinking rum") == ["Tom"]
-  expect heard("Tom since 10 only") is none
+  expect heard(each("Tom since 10 only", "Tom since ten only")) is none
 }
 
 test "he refuses a name that would be another word once it's written down" {
@@ -154,4 +154,9 @@ test "any other words make a name, even ones that have a remark's letters in the
   for people in with_inserted(["Ann", "the vicar"], name) {
     expect heard(people.join(each(", ", " and "))) == people
   }
+}
+
+test "an officer who was with you isn't dropped when he's typed back in a list" {
+  known = cast_after(["officer", "Tom and Ann"])
+  expect known == ["the officer", "Tom", "Ann"] and misheard(known) is none
 }

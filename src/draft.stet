@@ -3,7 +3,7 @@ import ./cast
 import ./chart { Harbor }
 import ./facts { Company, Fact, Whereabouts }
 import ./notebook { Entry }
-import ./phrase { Phrase, Puzzle, agreement, parse }
+import ./phrase { NotAName, Phrase, Puzzle, agreement, parse }
 import ./times { Minute, Span, clock }
 
 // `hint` is what the officer says to an answer that tells him nothing new.
@@ -161,8 +161,12 @@ fn Draft.take_answer(edit self, text: Str, blank: Blank, known: [Text]) {
 pub fn Draft.with_answer(self, text: Str, known: [Text]) -> Draft {
   blank = @next_blank() else panic("a finished draft was given an answer")
   var answered = copy self
-  answered.take_answer(text, blank, known) catch Puzzle(puzzle) {
-    fail Objection { reply: puzzle.reply }
+  answered.take_answer(text, blank, known) catch e {
+    fail match e {
+      Objection(objection) => objection
+      Puzzle(puzzle) => Objection { reply: puzzle.reply }
+      NotAName(stray) => Objection { reply: "‘{stray.words}’ isn't a name. Names, please." }
+    }
   }
 
   if answered == self { fail Objection { reply: blank.hint } }

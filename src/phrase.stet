@@ -1,4 +1,5 @@
 // Picks the place, the times and the companions out of a short phrase.
+import unicode
 import ./chart { Harbor }
 import ./spoken_time { blurs, duration_at, is_part_of_length, runs_on, time_at }
 import ./times { Minute, dawn, dusk }
@@ -31,6 +32,9 @@ pub table Puzzle | reply: Str {
   pronoun        | "Names, please."
   unclear_name   | "I can't tell where that name ends."
 }
+
+// Words that stood where a name would, but that hold a remark or a number, as "Tom Again" does.
+pub data NotAName { words: Text }
 
 type Idiom = sea | all_night | nobody_else | only | company | exception | hedge | filler
 
@@ -122,6 +126,12 @@ fn starts_activity(key: Str) -> Bool {
     | "dancing" | "talking" | "sleeping" | "praying" | "having"
 }
 
+fn is_address(key: Str) -> Bool { key is "sir" | "officer" }
+
+fn is_remark(key: Str) -> Bool {
+  key is "again" | "too" | "also" | "then" | "as" | "who" | "same" | "him" | "them"
+}
+
 fn harbor_named(key: Str) -> Harbor? { Harbor.from_name(key) }
 
 // Returns whether a name couldn't run on into this word.
@@ -155,11 +165,12 @@ fn Parser.is_between_parts(self) -> Bool {
 
 fn Parser.end_name(edit self) {
   first = @name.first() else return
-  if @name.size == 1 and first.key is "him" | "her" | "them" | "someone" | "somebody" | "you" {
-    fail Puzzle.pronoun
-  }
+  if @name.size == 1 and first.key is "her" | "someone" | "somebody" | "you" { fail Puzzle.pronoun }
 
-  is_description = first.key is "my" | "your" | "the" | "a" | "an" | "some" | "his" | "her"
+  // Typed back in a list, a bare "Officer" would be dropped as a way of addressing him.
+  if @name.size == 1 and first.key == "officer" { @name = split("the officer") }
+
+  is_description = @name[0].key is "my" | "your" | "the" | "a" | "an" | "some" | "his" | "her"
   parts = List.filled_by(@name.size, at => {
     word = @name[at]
     if is_description {
@@ -284,8 +295,19 @@ fn trimmed(setting: [Word]) -> Text? {
   setting[first..=last].map(word => word.typed).join(" ")
 }
 
+// Drops each "sir" or "officer" that commas set off from the rest of the answer.
+fn without_address(words: [Word]) -> List<Word> {
+  var kept = List<Word>()
+  for at, word in words {
+    is_set_off = words.size > 1 and [at - 1, at + 1].all(side => key_at(words, side) is "" | ",")
+    if not (is_address(word.key) and is_set_off) { kept.push(word) }
+  }
+
+  kept
+}
+
 fn read_phrase(text: Str, expects_names: Bool) -> Phrase {
-  var parser = Parser { words: split(text), is_naming: expects_names }
+  var parser = Parser { words: without_address(split(text)), is_naming: expects_names }
   while parser.position < parser.words.size {
     if parser.read_time() or parser.read_duration() or parser.read_idiom() or parser.read_harbor() {
       parser.end_name()
@@ -310,6 +332,13 @@ fn read_phrase(text: Str, expects_names: Bool) -> Phrase {
   phrase
 }
 
+fn has_stray_words(name: Str) -> Bool {
+  words = split(name)
+  name.chars.any(unicode.is_digit)
+    or words.last()?.key == "sir"
+    or words.any(word => is_remark(word.key))
+}
+
 fn reads_back(name: Str) -> Bool {
   phrase = read_phrase(name, expects_names: true) catch _ { return false }
   phrase == Phrase { names: [name] }
@@ -318,6 +347,9 @@ fn reads_back(name: Str) -> Bool {
 // If `expects_names`, words are taken for people's names until one says otherwise.
 pub fn parse(text: Str, expects_names: Bool) -> Phrase {
   phrase = read_phrase(text, expects_names)
+  if phrase.names.first_where(name => has_stray_words(name)) is some(words) {
+    fail NotAName { words }
+  }
 
   // The player may have to give a name again, so he takes none that he'd read differently then.
   if not phrase.names.all(name => reads_back(name)) { fail Puzzle.unclear_name }
@@ -350,7 +382,8 @@ const replies: List<(Text, Bool)> = [
 
 // Returns whether the answer is a yes or a no, or none if any of it says something else.
 pub fn agreement(text: Str) -> Bool? {
-  words = split(text).filter(word => word.key is not ("," | "-" | "there" | "sir" | "officer"))
+  words =
+    split(text).filter(word => word.key is not ("," | "-" | "there") and not is_address(word.key))
   var agrees: Bool? = none, position = 0
   while position < words.size {
     (reply, is_yes) = try replies.first_where(((reply, _)) => spells(words, position, reply))

@@ -70,7 +70,8 @@ test "he won't guess at a hedge, a denial or a vague time" {
   expect place("until 7") fails :outside_night
   expect place("Culver then Dunlin") fails :two_harbors
   expect place("at 11, at 12") fails :two_times
-  expect people("with him") fails :pronoun
+  expect people("with her") fails :pronoun
+  expect people("with him") fails NotAName { words: "Him" }
 }
 
 test "yes and no" {

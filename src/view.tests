@@ -142,7 +142,12 @@ fn pasted(text: Str) -> Text { "\x1b[200~{text}\x1b[201~" }
 fn squeezed(text: Str) -> Text { text.words().list().join("") }
 
 // Returns words that never repeat, so that one part of a preview can't pass for another.
-fn rambling(words: Size) -> Text { List.filled_by(words, at => "W{at}").join(" ") }
+// They count in letters, since a name can't hold a digit.
+fn rambling(words: Size) -> Text {
+  List
+    .filled_by(words, at => "W" + "{at}".bytes.map(digit => "{Char(digit - '0' + 'q')}").join(""))
+    .join(" ")
+}
 
 // Returns what's to the left of the chart.
 fn text_pane(screen: Str, columns: Size) -> Text {
