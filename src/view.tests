@@ -506,3 +506,23 @@ test "stray words aren't witnesses, though Sir John and the officer may be" {
   _ = desk.press("Culver until 2 with Sir John, Thomas and the officer\r")
   expect desk.last_companions() == ["Sir John", "Thomas", "the officer"]
 }
+
+test "a story that changes to a friend's Tom or to your own wife doesn't pass" {
+  (first, later) = each(("a friend of Tom", "Tom"), ("Tom's wife", "my wife"))
+  var desk = Desk.after(opening(first))
+  expect desk.press(later).contains("New to him: {later}.")
+  expect desk.press("\rCulver\r").contains("At question 1 you told me:")
+  expect desk.app.game.stage is :accused(clash) and clash.earlier.source == :answer(1)
+}
+
+test "the landlord is the landlord of the Rat, and Tom is Old Tom" {
+  (first, later) = each(("the landlord of the Rat", "the landlord"), ("Old Tom", "Tom"))
+  var desk = Desk.after(opening(first))
+  expect desk.press("{later}\rCulver\r").contains("Question 8 of 14")
+  expect desk.last_companions() == [first]
+}
+
+test "two names in one list are two companions" {
+  people: List<Text> = each(["Old Tom", "Tom"], ["Tom", "Old Tom"], ["the wife of Tom", "Tom"])
+  expect Desk.after(["Culver until 2 with {people.join(" and ")}"]).last_companions() == people
+}
