@@ -19,9 +19,22 @@ fn misheard(known: [Text]) -> Text? {
     }
   }
 
-  if known.is_empty() { return none }
-  lists: List<Text> = [known.join(", "), known.join(" and "), "{listed(known)} and nobody else"]
-  lists.first_where(typed => heard(typed, known) != known)
+  // Each name comes first, last, and on each side of its neighbors.
+  for first in 0..known.size {
+    rotated = known[first..] + known[..first]
+    for people in [rotated, rotated.reversed()] {
+      spoken = listed(people.map(name => as_he_says(name)))
+      lists: List<Text> = [
+        people.join(", "),
+        people.join(" and "),
+        "{listed(people)} and nobody else",
+        spoken,
+      ]
+      if lists.first_where(typed => heard(typed, known) != people) is some(typed) { return typed }
+    }
+  }
+
+  none
 }
 
 // Returns everyone that he knows after these answers.
@@ -159,4 +172,52 @@ test "any other words make a name, even ones that have a remark's letters in the
 test "an officer who was with you isn't dropped when he's typed back in a list" {
   known = cast_after(["officer", "Tom and Ann"])
   expect known == ["the officer", "Tom", "Ann"] and misheard(known) is none
+}
+
+// Returns each way to keep some of these, in order.
+fn selections(items: [Text]) -> List<List<Text>> {
+  var chosen: List<List<Text>> = [[]]
+  for item in items { chosen += chosen.map(some_items => some_items + [item]) }
+  chosen
+}
+
+test "part of a name is that person just when it says who he is and whose he is" {
+  // The words that say who he is, those that say whose, and the whole name.
+  (who, whose, name) = each(
+    ("old tom", "", "Old Tom"),
+    ("friend", "", "a friend of Tom"),
+    ("old landlord", "", "the old landlord of the Rat"),
+    ("son", "", "my son of a friend of Ann"),
+    ("such friend", "", "Such A Friend of Tom"),
+    ("tom's wife", "tom's", "Tom's Wife"),
+    ("aunt's cook's boy", "aunt's cook's", "my aunt's cook's boy"),
+    ("friend", "tom's", "a friend of Tom's wife"),
+  )
+  for part in selections(name.lower_ascii().words().map(word => "{word}"))[1..] {
+    is_him = who.words().any(word => part.has(word)) and whose.words().all(word => part.has(word))
+    for lead in ["", "the", "my", "your"] {
+      some([meant]) = heard("{lead} {part.join(" ")}", [name]) else panic("{part} isn't one name")
+      expect (meant == name) == is_him
+    }
+  }
+}
+
+test "different names in a list are as many people, in either order, whoever he knows" {
+  names: List<Text> = ["Old Tom Cobb", "Old Tom", "Tom", "Cobb", "Young Tom", "the wife of Tom"]
+  for known in selections(names) {
+    for people in selections(names).filter(people => 1 <= people.size <= 3) {
+      meant = heard(listed(people), known) else []
+      expect meant.size == people.size
+        and heard(listed(people.reversed()), known) == meant.reversed()
+      for at, name in people {
+        if known.has(name) { expect meant[at] == name }
+      }
+    }
+  }
+}
+
+test "one name twice in a list is one person, and a short name in a list can be someone he knows" {
+  expect heard("the vicar, Ann and VICAR") == ["the vicar", "Ann"]
+  expect heard("Tom, Ann and the Tom", ["Old Tom", "Big Ann"]) == ["Old Tom", "Big Ann"]
+  expect heard("Tom", ["a friend of Tom", "Old Tom"]) == ["Old Tom"]
 }
