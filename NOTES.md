@@ -14,8 +14,6 @@
 - **Can a companion be there for part of a stay?** Not in one answer. His "Who was with you all that
   while?" takes your list as everyone at every minute, so if your mate was seen with you and then
   left, you have to end the stay there. He could instead ask only about the minute in question.
-- **Is "Tom" the same person as "a friend of Tom"?** He is, if that's the only known name with Tom in
-  it, and "Old Tom and Tom" is one person too. The preview shows it. He could instead ask which.
 - **Should the ending wait for a big enough window?** It doesn't. Below 38 columns the charts are cut
   on the right, and below about 17 rows the lists of stays are hidden, until you enlarge it.
 
@@ -28,14 +26,20 @@
 5. He writes down only what I was shown before I pressed Enter. An answer that he objects to costs
    me nothing.
 6. Every night can be survived, and every question has a safe answer.
+7. Any name that he has written down, typed back whole as he shows it, is that same person, alone or
+   in a list in any order.
 
 ## Other rules
 - The night runs from 9pm until 5am. A stay includes its first and last minutes.
 - "Until 2:00" says that you were there until then, and not that you left then.
 - One name is one person, and two names are two people. Case, "the", "my", "your" and an opening "a"
-  don't matter, and part of a name means the one known person that it fits.
-- A name that he has written down means the same person when it's typed back as he shows it, so
-  "your aunt" is "my aunt". He objects to a name that he couldn't read back, such as "Tom Since Ten".
+  don't matter, so "your aunt" is "my aunt".
+- Part of a name means the one known person that it fits. To fit, it has to keep a word from before
+  any "of" (not counting the, my, your, a or an), and every word that ends in "'s". Otherwise it's
+  someone new.
+- Two different names in one list are two people, in either order. If both would mean one known
+  person, only his whole name does, and a part of it is someone new.
+- He objects to a name that he couldn't read back, such as "Tom Since Ten".
 - "Sir" or "officer" is dropped from any answer if it stands alone between commas, or between a comma
   and either end. A companion who's called just "officer" is written as "the officer", so that he
   isn't dropped when you type him back in a list.

@@ -27,23 +27,65 @@ fn telling_words(name: Str) -> List<Text> {
   }
 }
 
-// Facts compare names exactly, so a name that he knows is always given its first spelling. Part of
-// a name will do, as "Tom" does for "Old Tom", unless it fits two people.
-pub fn identify(typed: Str, known: [Text]) -> Text {
-  // Nobody that he knows is taken for someone else, whatever the other names are.
-  claim if known.has(typed) { result == typed }
-  claim known.has(result) or result == typed
+// Facts compare names exactly, so a name that he has heard is always given its first spelling.
+fn first_spelling(typed: Str, heard: [Text]) -> Text {
+  claim telling_words(result) == telling_words(typed)
 
   wanted = telling_words(typed)
-  if known.has(typed) or wanted.is_empty() { return typed }
-  if known.first_where(name => telling_words(name) == wanted) is some(same) { return same }
-  fitting = known.filter(name => wanted.all(word => telling_words(name).has(word)))
-  if fitting is [only] { only } else { typed }
+  heard.first_where(name => telling_words(name) == wanted) else typed
+}
+
+// Returns whether these words can stand for the name. They have to say who he is, which "Tom"
+// doesn't for "a friend of Tom", and whose he is, which "wife" doesn't for "Tom's wife".
+fn is_short_for(part: [Text], name: Str) -> Bool {
+  whole = telling_words(name)
+  before_of = whole[..(whole.find("of") else whole.size)]
+  part.all(word => whole.has(word))
+    and before_of.any(word => word is not ("the" | "my" | "your" | "a" | "an") and part.has(word))
+    and whole.all(word => part.has(word) or not word.ends_with("'s"))
+}
+
+// Part of a name will do, as "Tom" does for "Old Tom", unless it fits two people.
+fn identify(name: Str, known: [Text]) -> Text {
+  claim if known.has(name) { result == name }
+  claim known.has(result) or result == name
+
+  if known.has(name) { return name }
+  part = telling_words(name)
+  if known.filter(whole => is_short_for(part, whole)) is [only] { only } else { name }
+}
+
+// Whom a name would mean if it came alone.
+data Guess { name: Text, person: Text }
+
+// Returns whom each name in one list means. A short name is someone new if another name in the list
+// would be the same person.
+pub fn identify_all(typed: [Text], known: [Text]) -> List<Text> {
+  claim result.size == typed.size
+  claim every person in result { known.has(person) or typed.has(person) }
+
+  // Nobody that he knows is taken for someone else, whatever the other names are.
+  claim every at in 0..typed.size {
+    if known.has(typed[at]) { result[at] == typed[at] }
+  }
+
+  // Two different names are two people.
+  claim every a in 0..typed.size, b in 0..typed.size {
+    if telling_words(typed[a]) != telling_words(typed[b]) { result[a] != result[b] }
+  }
+
+  heard = known + typed
+  names = typed.map(name => if known.has(name) { name } else { first_spelling(name, heard) })
+  guesses = names.map(name => Guess { name, person: identify(name, known) })
+  guesses.map(guess => {
+    is_shared = guesses.any(other => other.person == guess.person and other.name != guess.name)
+    if is_shared { guess.name } else { guess.person }
+  })
 }
 
 test "a known name keeps its first spelling" {
   known: List<Text> = ["Old Tom", "the Vicar", "Big Ann", "Little Ann", "Tom's Wife"]
-  expect identify(each("OLD TOM", "Tom"), known) == "Old Tom"
-  expect identify("Vicar", known) == "the Vicar"
-  expect identify("Ann", known) == "Ann" and identify("Young Tom", known) == "Young Tom"
+  expect identify_all([each("OLD TOM", "Tom")], known) == ["Old Tom"]
+  expect identify_all(["Vicar"], known) == ["the Vicar"]
+  expect identify_all(["Ann", "Young Tom"], known) == ["Ann", "Young Tom"]
 }

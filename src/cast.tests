@@ -82,8 +82,8 @@ test "your aunt is my aunt" {
 }
 
 test "a shorter name and a longer one stay two people, once he has both" {
-  known = cast_after(["Tom", "Old Tom", "Big Ann and Little Ann", "Ann", "Mr B", "Mr A", "A"])
-  expect known == ["Tom", "Old Tom", "Big Ann", "Little Ann", "Ann", "Mr B", "Mr A"]
+  known = cast_after(["Tom", "Old Tom", "Big Ann and Little Ann", "Ann", "Mr B", "Mr A", "B", "A"])
+  expect known == ["Tom", "Old Tom", "Big Ann", "Little Ann", "Ann", "Mr B", "Mr A", "a"]
   expect misheard(known) is none
 }
 

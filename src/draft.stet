@@ -128,12 +128,8 @@ fn Draft.take_times(edit self, said: Phrase, blank: Blank) {
 }
 
 fn Draft.take_company(edit self, said: Phrase, is_asked: Bool, known: [Text]) {
-  var heard = known + @company.names
-  for typed in said.names {
-    name = cast.identify(typed, heard)
-    heard.push_unique(name)
-    @company.names.push_unique(name)
-  }
+  heard = known + @company.names
+  for name in cast.identify_all(said.names, heard) { @company.names.push_unique(name) }
 
   // He asks for everyone, so that's what an answer to him lists. Names that come unasked may not
   // be.

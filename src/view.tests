@@ -510,7 +510,7 @@ test "stray words aren't witnesses, though Sir John and the officer may be" {
 test "a story that changes to a friend's Tom or to your own wife doesn't pass" {
   (first, later) = each(("a friend of Tom", "Tom"), ("Tom's wife", "my wife"))
   var desk = Desk.after(opening(first))
-  expect desk.press(later).contains("New to him: {later}.")
+  expect preview_on(desk.press(later)).contains(squeezed("New to him: {later}."))
   expect desk.press("\rCulver\r").contains("At question 1 you told me:")
   expect desk.app.game.stage is :accused(clash) and clash.earlier.source == :answer(1)
 }
