@@ -96,3 +96,8 @@ test "a made-up place doesn't move you" {
   expect after(scene(), ["the Rowing Club in Culver", "11", "alone"])
     == "I was at Culver (the Rowing Club) at 11:00pm, alone."
 }
+
+test "Tom is still Old Tom when Old Tom is in the statement already" {
+  expect after(scene(), ["Culver with Old Tom", "until 12 with Tom"])
+    == "I was at Culver from 11:00pm until 12:00am, with Old Tom."
+}
