@@ -2,6 +2,7 @@
 import random { Rng }
 import ./draft { Draft }
 import ./wording { as_he_says, capitalized, listed }
+import ./facts
 
 // Returns whom he takes this answer to name, when he has asked who was with you.
 fn heard(answer: Str, known: [Text] = []) -> List<Text>? {
@@ -220,4 +221,15 @@ test "one name twice in a list is one person, and a short name in a list can be 
   expect heard("the vicar, Ann and VICAR") == ["the vicar", "Ann"]
   expect heard("Tom, Ann and the Tom", ["Old Tom", "Big Ann"]) == ["Old Tom", "Big Ann"]
   expect heard("Tom", ["a friend of Tom", "Old Tom"]) == ["Old Tom"]
+}
+
+test "a name means the same, whichever people that he knows are in the statement already" {
+  known: List<Text> = ["Old Tom", "Big Ann", "Little Ann", "the landlord of the Rat"]
+  typed = each("Tom", "Ann", "Big Ann", "the landlord", "Zed")
+  some([meant]) = heard(typed, known) else panic("{typed} isn't one name")
+  for present in selections(known) {
+    begun = Draft { wants: [:time], company: facts.Company { names: present } }
+    expect Set.of(begun.with_answer("at 11 with {typed}", known).company.names)
+      == Set.of(present + [meant])
+  }
 }
