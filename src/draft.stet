@@ -128,7 +128,8 @@ fn Draft.take_times(edit self, said: Phrase, blank: Blank) {
 }
 
 fn Draft.take_company(edit self, said: Phrase, is_asked: Bool, known: [Text]) {
-  heard = known + @company.names
+  // Someone who was listed twice would make his own short name fit two people.
+  heard = Set.of(known + @company.names).keys()
   for name in cast.identify_all(said.names, heard) { @company.names.push_unique(name) }
 
   // He asks for everyone, so that's what an answer to him lists. Names that come unasked may not
