@@ -526,3 +526,22 @@ test "two names in one list are two companions" {
   people: List<Text> = each(["Old Tom", "Tom"], ["Tom", "Old Tom"], ["the wife of Tom", "Tom"])
   expect Desk.after(["Culver until 2 with {people.join(" and ")}"]).last_companions() == people
 }
+
+test "a harbor that you'd left, or hadn't reached, isn't where you were" {
+  var desk = Desk.after([])
+  for answer in [
+    "I had left Eelmouth by then",
+    "leaving Eelmouth",
+    "heading for Dunlin",
+    "sailing to Dunlin",
+  ] {
+    expect desk.objection_to(answer).contains(squeezed("where you were at that minute"))
+  }
+
+  expect desk.press("from Culver\r").contains("So far: I was at Culver at 1:45am")
+}
+
+test "rowing to a harbor is being at sea" {
+  desk = Desk.after(opening()[..2] + ["rowing to Dunlin"])
+  expect desk.last_statement().map(sentence) == "I was at sea at 12:20am."
+}
