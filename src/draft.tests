@@ -101,3 +101,35 @@ test "Tom is still Old Tom when Old Tom is in the statement already" {
   expect after(scene(), ["Culver with Old Tom", "until 12 with Tom"])
     == "I was at Culver from 11:00pm until 12:00am, with Old Tom."
 }
+
+test "a harbor that you're bound for or have left is refused at any question, unless you're at sea" {
+  way = each("to", "went to", "on the way to", "close to", "heading for", "had LEFT", "leaving")
+  for harbor in Harbor.all {
+    for moving in ["{way} {harbor.title}", "{way} {harbor.title[..3]}"] {
+      for blank in Blank.all.filter(blank => blank is not :agreement) {
+        // Where he expects names, "Ash" is a person.
+        if blank is :company | :witness and not moving.ends_with(harbor.title) { continue }
+        asked = Draft { wants: [blank, :place, :time], allows_sea: true }
+        for answer in [moving, "the inn, {moving} until 12", "from Culver {moving}"] {
+          expect after(asked, [answer]).contains("where you were at that minute")
+        }
+      }
+
+      for answer in ["rowing {moving}", "at sea, {moving}", "{moving}, at sea"] {
+        expect after(scene(), [answer]) == "I was at sea at 11:00pm."
+      }
+    }
+  }
+}
+
+test "a harbor is where you were if those words come anywhere but straight before it" {
+  answer = each(
+    "from Culver",
+    "went to the inn at Culver",
+    "Culver to see a man",
+    "Culver for a drink",
+    "left my boat in Culver",
+    "Culver, leaving at 11",
+  )
+  expect scene().with_answer(answer, []).place == :harbor(:culver)
+}
