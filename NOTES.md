@@ -54,6 +54,8 @@
 - You can be alone in a harbor where someone else was seen.
 - Of time at sea he records only that you were in no harbor, and no company. He objects to an answer
   that puts you in a harbor as well, such as "rowing at Culver".
+- He objects to a harbor that comes straight after "to", "for", "left" or "leaving", unless the answer
+  says that you were at sea, and asks where you were at that minute. "From Culver" means Culver.
 - A harbor's full name means that harbor even inside a made-up one, as in "the Dunlin Arms".
 - The first question needs a harbor and a witness.
 - He objects to denials, hedges and vague times, such as "around 11", and doesn't guess at them.

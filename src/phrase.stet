@@ -21,16 +21,17 @@ pub data Phrase {
 }
 
 // Why the officer won't guess at what a phrase means.
-pub table Puzzle | reply: Str {
-  hedged         | "Tell me what did happen, not what didn't or might have."
-  vague          | "Be exact, please."
-  inexact        | "Be exact, in hours and minutes."
-  outside_night  | "The night ran from 9pm until 5am."
-  two_harbors    | "One harbor at a time."
-  sea_and_harbor | "At sea or in a harbor? One at a time."
-  two_times      | "One stretch of time, please."
-  pronoun        | "Names, please."
-  unclear_name   | "I can't tell where that name ends."
+pub table Puzzle  | reply: Str {
+  hedged          | "Tell me what did happen, not what didn't or might have."
+  vague           | "Be exact, please."
+  inexact         | "Be exact, in hours and minutes."
+  outside_night   | "The night ran from 9pm until 5am."
+  two_harbors     | "One harbor at a time."
+  sea_and_harbor  | "At sea or in a harbor? One at a time."
+  coming_or_going | "Never mind coming or going. Say where you were at that minute."
+  two_times       | "One stretch of time, please."
+  pronoun         | "Names, please."
+  unclear_name    | "I can't tell where that name ends."
 }
 
 // Words that stood where a name would, but that hold a remark or a number, as "Tom Again" does.
@@ -151,7 +152,8 @@ type Parser {
   name: List<Word> = [],
   setting: List<Word> = [],
   says_only: Bool = false,
-  says_ashore: Bool = false,   // A harbor was given as a place, and not as part of a crossing.
+  says_ashore: Bool = false,  // A harbor was given as a place, and not as part of a crossing.
+  says_coming_or_going: Bool = false,
   says_between: Bool = false,  // A time has come after "between", so "and" can bring its end.
 }
 
@@ -256,15 +258,16 @@ fn Parser.read_idiom(edit self) -> Bool {
 // A harbor can be cut to its first three letters or more, where that can't be part of a name.
 fn Parser.read_harbor(edit self) -> Bool {
   if @is_naming and @key(-1) == "of" { return false }  // as in "the vicar of Culver"
-  may_be_short =
-    @key().size >= 3 and @is_between_parts() and ends_name(@key(1)) and @key(1) != "and"
+  is_coming_or_going = @key(-1) is "to" | "for" | "left" | "leaving"
+  starts_part = @is_between_parts() or is_coming_or_going and not @is_naming
+  may_be_short = @key().size >= 3 and starts_part and ends_name(@key(1)) and @key(1) != "and"
   short = Harbor.all.first_where(each => may_be_short and each.name.starts_with(@key()))
   harbor = harbor_named(@key()) else short else return false
   is_short_of_it = @key(-1) is "near" | "off" | "outside" | "toward" | "towards"
-    or @key(-1) == "to" and @key(-2) is "close" | "way"
   if is_short_of_it and not @phrase.is_at_sea { fail Puzzle.vague }
-  is_on_course = @key(-1) is "from" | "to" | "for" | "of" | "past" | "between" | "and"
+  is_on_course = is_coming_or_going or @key(-1) is "from" | "of" | "past" | "between" | "and"
   if not (is_short_of_it or is_on_course) { @says_ashore = true }
+  if is_coming_or_going { @says_coming_or_going = true }
 
   if is_preposition(@key(-1)) and @setting.last()?.key == @key(-1) { _ = @setting.pop() }
   @harbors.push_unique(harbor)
@@ -325,6 +328,7 @@ fn read_phrase(text: Str, expects_names: Bool) -> Phrase {
 
   // Someone who is "rowing from Culver to Dunlin" is in neither.
   if not phrase.is_at_sea {
+    if parser.says_coming_or_going { fail Puzzle.coming_or_going }
     if parser.harbors.size > 1 { fail Puzzle.two_harbors }
     phrase.harbor = parser.harbors.first()
   }
