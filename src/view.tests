@@ -545,3 +545,33 @@ test "rowing to a harbor is being at sea" {
   desk = Desk.after(opening()[..2] + ["rowing to Dunlin"])
   expect desk.last_statement().map(sentence) == "I was at sea at 12:20am."
 }
+
+const ctrl_n = "\x0e"
+const ctrl_q = "\x11"
+const ctrl_r = "\x12"
+
+fn Desk.arrested(size: (Int, Int) = (80, 24)) -> Desk {
+  Desk.after(["Eelmouth until 2 with Tom"], size)
+}
+
+fn Desk.survived(size: (Int, Int) = (80, 24)) -> Desk {
+  var desk = Desk.after([], size)
+  _ = desk.lie_until(none)
+  desk
+}
+
+test "an accusation stays while you go on typing, until Ctrl-R" {
+  var desk = Desk.arrested()
+  accusation = desk.press("")
+  expect accusation.contains("You're under arrest.")
+  expect desk.press("no, not quite right\r") == accusation and not desk.session.has_quit()
+  expect desk.press(ctrl_r).contains("Question 1 of 14") and desk.app.night == 7
+}
+
+test "an ending stays while you go on typing, until Ctrl-N" {
+  var desk = Desk.survived()
+  ending = desk.press("")
+  expect ending.contains("You may go.")
+  expect desk.press("nrq\r") == ending and not desk.session.has_quit()
+  expect desk.press(ctrl_n).contains("Last night you landed")
+}
