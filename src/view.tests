@@ -575,3 +575,36 @@ test "an ending stays while you go on typing, until Ctrl-N" {
   expect desk.press("nrq\r") == ending and not desk.session.has_quit()
   expect desk.press(ctrl_n).contains("Last night you landed")
 }
+
+// Returns both verdicts, in a window that holds them and in one where they scroll.
+fn verdicts() -> List<Desk> {
+  [(80, 24), (40, 20)].flat_map(size => [Desk.arrested(size), Desk.survived(size)])
+}
+
+test "no text that's typed or pasted leaves a verdict, or changes what it says" {
+  set_time_limit(120s)
+  var texts = List.filled_by(95, at => "{Char(u8(32 + at))}") + ["\r", "\n", "é", "老"]
+  texts.push(pasted("nrq\r{ctrl_n}{ctrl_r}{ctrl_q}"))
+  var desks = verdicts()
+  for edit desk in desks {
+    screen = desk.press("")
+    for text in texts {
+      // Twice, since a second Space takes the replay back to its start.
+      _ = desk.press(text)
+      expect desk.press(text) == screen and not desk.session.has_quit()
+    }
+  }
+}
+
+test "each verdict's help line gives the keys that leave it, and they work" {
+  key = each(ctrl_n, ctrl_q, ctrl_r)
+  var desks = verdicts()
+  for edit desk in desks {
+    help = squeezed("ctrl+r retry this night  ctrl+n new night  ctrl+q quit")
+    expect squeezed(desk.press("")).contains(help)
+    _ = desk.press(key)
+    expect desk.session.has_quit() == (key == ctrl_q) and desk.app.is_briefing == (key == ctrl_n)
+    expect (desk.app.game.stage is :asking(_, _)) == (key != ctrl_q)
+    if key == ctrl_r { expect desk.app.night == 7 and desk.app.game.number == 1 }
+  }
+}
