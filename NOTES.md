@@ -8,9 +8,8 @@
   place, such as an inn, is somewhere in a harbor, and he asks which.
 - **Is his evidence a secret?** Here it isn't. You know when you were seen, so a loss is never luck.
 - **Does an Enter that's typed ahead count?** It does. If it arrives together with the answer, the
-  preview has to fit the window, but it may be gone before the terminal has drawn it. Keys typed
-  ahead count after an arrest too, where R, N or Q dismisses the accusation. He could instead ignore
-  keys for a moment after each change, which would drop some of a fast typist's.
+  preview has to fit the window, but it may be gone before the terminal has drawn it. He could
+  instead ignore keys for a moment after each change, which would drop some of a fast typist's.
 - **Can a companion be there for part of a stay?** Not in one answer. His "Who was with you all that
   while?" takes your list as everyone at every minute, so if your mate was seen with you and then
   left, you have to end the stay there. He could instead ask only about the minute in question.
@@ -28,6 +27,7 @@
 6. Every night can be survived, and every question has a safe answer.
 7. Any name that he has written down, typed back whole as he shows it, is that same person, alone or
    in a list in any order.
+8. An accusation or an ending stays on screen, whatever text I type, until I choose to leave it.
 
 ## Other rules
 - The night runs from 9pm until 5am. A stay includes its first and last minutes.

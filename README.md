@@ -24,7 +24,10 @@ Say as much or as little as you like. He asks for what's missing.
 
 The line under your answer shows what he'll write if you press Enter. If that's too long to fit,
 Down turns its pages, and Enter waits for the last. Escape takes back an answer that he hasn't
-written down yet, and Ctrl-Q quits. On the last screen, the arrows scroll your story.
+written down yet, and Ctrl-Q quits.
+
+An accusation or an ending stays until you press Ctrl-N for a new night, Ctrl-R to retry this one, or
+Ctrl-Q to quit. On the ending, the arrows scroll your story, and Space skips or repeats the replay.
 
 ## What's proved
 A story "could be true" if some night fits it in which nobody beats the rowing times.

@@ -120,13 +120,14 @@ fn accusation(edit app: App, clash: Clash, columns: Size) {
   closing_keys(edit app)
 }
 
+// These take Ctrl, since the player may still be typing when the verdict comes.
 fn closing_keys(edit app: App) {
-  if ui.is_pressed(:char('r'), help: "retry this night") {
+  if ui.is_pressed(:char('r'), mods: :ctrl, help: "retry this night") {
     app = App.new(app.night, is_briefing: false)
   }
 
-  if ui.is_pressed(:char('n'), help: "new night") { app = App.new(random_night()) }
-  if ui.is_pressed(:char('q'), help: "quit") { ui.quit() }
+  if ui.is_pressed(:char('n'), mods: :ctrl, help: "new night") { app = App.new(random_night()) }
+  if ui.is_pressed(:char('q'), mods: :ctrl, help: "quit") { ui.quit() }
   ui.key_help()
 }
 

@@ -5,6 +5,10 @@ import ./chart { Harbor, rowing_minutes }
 import ./liar { Liar }
 import ./story
 
+const ctrl_n = "\x0e"
+const ctrl_q = "\x11"
+const ctrl_r = "\x12"
+
 type Desk { app: App, session: ui.Session }
 
 // Sits down on night 0, whose cheese is landed at Ashwick around 2:05am, with Hetty.
@@ -58,7 +62,7 @@ test "a name that he hasn't heard is pointed out, in case it's a slip of the fin
 test "Ctrl-Q quits an interview, and q is just a letter" {
   var desk = Desk.new()
   expect desk.press("\rq").contains("› q") and not desk.session.has_quit()
-  _ = desk.press("\x11")
+  _ = desk.press(ctrl_q)
   expect desk.session.has_quit()
 }
 
@@ -88,7 +92,7 @@ test "an accusation quotes both halves of the clash" {
   expect screen.contains("“The sexton saw Hetty at Ashwick at 2:05am.”")
   expect screen.contains("“I was at Culver from 2:05am until 2:10am, with Hetty.”")
   expect screen.contains("That puts Hetty at both Ashwick and Culver at 2:05am.")
-  expect desk.press("r").contains("Question 1 of 14") and desk.app.night == 0
+  expect desk.press(ctrl_r).contains("Question 1 of 14") and desk.app.night == 0
 }
 
 test "a narrow window swaps the conversation for the chart" {
@@ -122,7 +126,7 @@ test "a survivor watches both nights play out" {
   expect end.char_list().count(char => char is '⠁'..='⣿') > 80
   expect desk.session.next_timeout() is none
   expect desk.press(" ") == start and desk.press(" ") == end
-  expect desk.press("n").contains("Last night you landed")
+  expect desk.press(ctrl_n).contains("Last night you landed")
 }
 
 test "a narrow window stacks the two nights" {
@@ -188,7 +192,7 @@ test "a window that's too small for the question and the preview takes no answer
   var desk = Desk { app: App.new(7), session: ui.Session.new((20, 5)) }
   expect squeezed(desk.press("\rCulver until 2 with Tom\r")).contains(squeezed(too_small))
   expect desk.app.game.transcript.size == 1
-  _ = desk.press("\x11")
+  _ = desk.press(ctrl_q)
   expect desk.session.has_quit()
 }
 
@@ -545,10 +549,6 @@ test "rowing to a harbor is being at sea" {
   desk = Desk.after(opening()[..2] + ["rowing to Dunlin"])
   expect desk.last_statement().map(sentence) == "I was at sea at 12:20am."
 }
-
-const ctrl_n = "\x0e"
-const ctrl_q = "\x11"
-const ctrl_r = "\x12"
 
 fn Desk.arrested(size: (Int, Int) = (80, 24)) -> Desk {
   Desk.after(["Eelmouth until 2 with Tom"], size)

@@ -47,7 +47,15 @@ fn main() {
   wait_for(terminal, edit screen, "Caught at question 2")
   terminal.add("\x1b[F".bytes)
   wait_for(terminal, edit screen, "You're under arrest")
-  terminal.add("q".bytes)
+
+  // Typing on leaves the accusation there, with Home to show it, until Ctrl-R.
+  terminal.add("no, not quite right\r\x1b[H".bytes)
+  wait_for(terminal, edit screen, "He puts down his pen")
+  terminal.add("\x12".bytes)
+  wait_for(terminal, edit screen, "Question 1 of 14")
+  terminal.add("Ashwick until 3 with Tom\r".bytes)
+  wait_for(terminal, edit screen, "Caught at question 1")
+  terminal.add("\x11".bytes)
 
   // Read to the end, since it can't end while the terminal's buffer is full.
   while tasks.limit_waits(10s, () => terminal.next()) is not none {}
