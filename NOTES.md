@@ -1,20 +1,7 @@
 # Notes
 
 ## Open questions
-- **What stops the player from telling the truth?** The spec lets the officer accuse only over a
-  clash, and the truth never clashes with his evidence. So the interview opens with one statement
-  already sworn: that you weren't at the landing while the cheese came ashore.
-- **Can a place be made up?** He only knows rowing times between his six harbors. So an invented
-  place, such as an inn, is somewhere in a harbor, and he asks which.
-- **Is his evidence a secret?** Here it isn't. You know when you were seen, so a loss is never luck.
-- **Does an Enter that's typed ahead count?** It does. If it arrives together with the answer, the
-  preview has to fit the window, but it may be gone before the terminal has drawn it. He could
-  instead ignore keys for a moment after each change, which would drop some of a fast typist's.
-- **Can a companion be there for part of a stay?** Not in one answer. His "Who was with you all that
-  while?" takes your list as everyone at every minute, so if your mate was seen with you and then
-  left, you have to end the stay there. He could instead ask only about the minute in question.
-- **Should the ending wait for a big enough window?** It doesn't. Below 38 columns the charts are cut
-  on the right, and below about 17 rows the lists of stays are hidden, until you enlarge it.
+There are none.
 
 ## Rules that must always hold
 1. I'm accused only when my statements and his evidence can't all be true.
@@ -31,6 +18,9 @@
 
 ## Other rules
 - The night runs from 9pm until 5am. A stay includes its first and last minutes.
+- The interview opens with one statement already sworn: that you weren't at the landing while the
+  cheese came ashore. Without it, you could just tell the truth.
+- His evidence is open. You know when you were seen, so a loss is never luck.
 - "Until 2:00" says that you were there until then, and not that you left then.
 - One name is one person, and two names are two people. Case, "the", "my", "your" and an opening "a"
   don't matter, so "your aunt" is "my aunt".
@@ -45,10 +35,13 @@
   isn't dropped when you type him back in a list.
 - He objects to a name that holds a digit, ends in the word "sir", or holds one of the whole words
   again, too, also, then, as, who, same, him and them. He quotes the name. "Nasir" is a name.
+- A made-up place, such as an inn, is somewhere in one of his six harbors, and he asks which.
 - Two harbors may each have a place of the same name, so made-up places never cause a clash.
 - When he asks you to name everyone, your list is everyone. Names that you offer unasked needn't be.
 - "Just" or "only" makes a list everyone when it's about the people, as in "with just Tom".
-- A companion is with you for the whole of a stay, and has to row between harbors as you do.
+- A companion is with you for the whole of a stay, and has to row between harbors as you do. If one
+  leaves, you have to end the stay there.
+- A pasted list of thousands of names may be slow.
 - A witness was in the harbor where he saw something, and is one person like any other. The preview
   says where he was as soon as you name him, even in part, as in "the baker".
 - You can be alone in a harbor where someone else was seen.
@@ -66,6 +59,8 @@
 - A yes-or-no question takes only a yes or a no. He objects to "no, I was at Dunlin".
 - The first clash ends the game. If several entries clash with your statement, he quotes the first in
   his notebook, where his evidence comes before your answers.
+- An Enter that's typed ahead counts. The preview has to fit the window, but it may be gone before
+  the terminal has drawn it.
 - A preview that doesn't fit is shown a page at a time. Down turns the page, Enter works only on the
   last one, and an edit that changes the preview goes back to the first.
 - He takes no answer in a window that can't hold his sightings, what he has just asked and two rows
@@ -73,6 +68,8 @@
   In a narrow window you may still answer with the chart in the question's place, but it gives way
   to whatever he says next.
 - At most the last two questions stay on screen with the current one, and there's no scrolling back.
+- The ending doesn't wait for a big enough window. Below 38 columns the charts are cut on the right,
+  and below about 17 rows the lists of stays are hidden, until you enlarge it.
 - On the chart, you stay put between two mentions of one harbor unless you said otherwise, and a
   crossing takes all the time between its two stays.
 - In the list of your stays, a companion who wasn't there throughout is shown with times. They stay
