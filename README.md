@@ -26,6 +26,17 @@ The line under your answer shows what he'll write if you press Enter. If that's 
 Down turns its pages, and Enter waits for the last. Escape takes back an answer that he hasn't
 written down yet, and Ctrl-Q quits.
 
+He can't tell every name from every remark, or every place that you were from one that you mention,
+so he goes by these lists:
+
+- He drops "sir" or "officer" when commas set it off, as in `Tom, sir`.
+- He objects to a name that holds a digit, ends in the word "sir", or holds one of the words again,
+  too, also, then, as, who, same, him and them. Any other words make a name.
+- He objects to a harbor straight after "to", "for", "left" or "leaving", unless you were at sea.
+
+Other wording can be misread: `Tom obviously` is someone called Tom Obviously, and `I had quit Culver`
+puts you at Culver. The preview shows it, so read that before you press Enter.
+
 An accusation or an ending stays until you press Ctrl-N for a new night, Ctrl-R to retry this one, or
 Ctrl-Q to quit. On the ending, the arrows scroll your story, and Space skips or repeats the replay.
 
@@ -45,8 +56,9 @@ src/nights.stet defines that, apart from the officer's own reasoning.
   taking one back changes nothing in the notebook.
 - A page of a long preview fits the room that it's given, and turning it skips no row. Working out
   that room, and drawing the page, are only tested.
-- Once a name has been picked out of a phrase, if it's spelled just as one that he knows, it's that
-  person, whoever else he knows.
+- Once a list of names has been picked out of a phrase, one that's spelled just as one that he knows
+  is that person, whoever else he knows or is in the list. Two different names in it are two people.
+  Which spellings are one name, and whom part of a name means, are only tested.
 - The step that puts an answer's times into a statement either objects or keeps them all: the start,
   the end, the length and any minute that was named. Picking them out of your words, and which ones
   he accepts, are only tested.
@@ -66,7 +78,8 @@ The proofs are about calls that return, and don't rule out a panic.
   answers and resizing. The tests look at what the program draws. They can't tell whether your
   terminal had shown it before an Enter that you typed ahead.
 - That a name means the same person when it's typed back in any form that he shows, alone or in a
-  list.
+  list in any order.
+- That no text which you type or paste leaves an accusation or an ending.
 - That he asks all 14 questions before he lets you go.
 - That every night can be survived, and every question has a safe answer, with room to give it at
   80 by 24.
