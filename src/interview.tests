@@ -1,3 +1,5 @@
+import codec
+import sha256
 import ./chart { Harbor }
 import ./draft { Objection }
 import ./liar { Liar }
@@ -235,4 +237,25 @@ test "a short stay isn't a denial of the mate that you were seen with" {
   game.answer("Culver for 0 minutes with Tom")
   game.answer(each("the inn for just 1 minute", "enjoying myself for 1 minute") + " with Ann")
   expect game.number == 3
+}
+
+// The digest was taken before there was an Inspector, who shares the officer's questions.
+test "the officer's interviews stay word for word as they were" {
+  var said = ""
+  for seed in 0..40 {
+    var game = Interview.new(seed), rng = random.new(seed)
+    while game.stage is :asking(_, _) and after_random_answers(game, edit rng) is some(next) {
+      game = next
+    }
+
+    var kept_to = Interview.new(seed)
+    Liar.new(kept_to.real, seed).play(edit kept_to)
+    for each_game in [game, kept_to] {
+      for line in each_game.transcript { said.add("{line.text}\n") }
+      for entry in each_game.book.entries { said.add("{wording.sentence(entry)}\n") }
+    }
+  }
+
+  expect codec.hex(sha256.sha256(said))
+    == "a051e633235f4c8b0ef12124e366e37c380fa22562f553f25f872e4723f68a5c"
 }
