@@ -11,6 +11,7 @@ pub table Blank | hint: Str                                   | example: Str {
   place         | "Name a harbor on the chart."               | "a harbor, or a place that you make up"
   setting       | "Name the place. Any place."                | "the Drowned Rat, my aunt's loft…"
   time          | "Give me a time."                           | "11:30, half past one, from 2 until 3…"
+  start         | "Give me a time."                           | "11:30, half past one…"
   end           | "Give me a time."                           | "a time, or “for half an hour”"
   company       | "Give me names, or say you were alone."     | "Old Tom and the vicar, alone…"
   witness       | "An alibi needs a witness. Give me a name." | "Old Tom and the vicar…"
@@ -23,10 +24,12 @@ pub data Draft {
   wants: List<Blank>,  // What he asks for, in order. It must cover a missing place or time.
   subject: Text? = none,  // Who it's about, if not you.
   asked_minute: Minute? = none,  // The span has to cover this.
+  hole: Span? = none,  // The span has to lie within this, and the company needs someone new.
   allows_sea: Bool = false,
   place: Place? = none,
   setting: Text? = none,
   span: Span? = none,
+  has_start: Bool = false,  // This is only kept for a hole. Elsewhere he assumes a start.
   has_end: Bool = false,
   company: Company = Company {},
   agrees: Bool? = none,
@@ -39,6 +42,10 @@ pub fn Draft.about(minute: Minute, wants: [Blank]) -> Draft {
   Draft { wants, asked_minute: minute, span: Span.at(minute) }
 }
 
+pub fn Draft.in_hole(missing: Span) -> Draft {
+  Draft { wants: [:place, :start, :end, :witness], hole: missing }
+}
+
 // An answer that he can't use. It changes nothing, and the player tries again.
 pub data Objection { reply: Text }
 
@@ -49,6 +56,7 @@ fn Draft.is_filled(self, blank: Blank) -> Bool {
     :place => @place is not none
     :setting => @setting is not none
     :time => @span is not none
+    :start => @has_start
     :end => @has_end
     :company => @company.is_everyone or not @company.names.is_empty()
     :witness => not @company.names.is_empty()
@@ -57,6 +65,15 @@ fn Draft.is_filled(self, blank: Blank) -> Bool {
 }
 
 pub fn Draft.next_blank(self) -> Blank? { @wants.first_where(blank => not @is_filled(blank)) }
+
+// These return the ends of a stay in a hole, once you've given them.
+pub fn Draft.came(self) -> Minute? {
+  if @has_start { @span?.from } else { none }
+}
+
+pub fn Draft.left(self) -> Minute? {
+  if @has_end { @span?.until } else { none }
+}
 
 // Returns what the draft says so far, once it has a place and a time.
 pub fn Draft.entry(self, question: Int) -> Entry? {
@@ -127,6 +144,27 @@ fn Draft.take_times(edit self, said: Phrase, blank: Blank) {
   @has_end = end is not none or said.duration is not none
 }
 
+// In a hole he assumes neither end of a stay, and keeps the one that he has until he gets the
+// other.
+fn Draft.take_times_in_hole(edit self, said: Phrase, blank: Blank) {
+  var times = copy said
+  if said.from is none and said.until is none and said.duration is none {
+    if said.at is none { return }
+    if blank is :start { times.from = said.at }
+    if blank is :end { times.until = said.at }
+  } else {
+    times.from = said.from else said.at
+  }
+
+  // A length and one end settle the other.
+  if times.duration is none or times.until is none { times.from = times.from else @came() }
+  if times.duration is none or times.from is none { times.until = times.until else @left() }
+
+  @span = none
+  @take_times(times, blank)
+  @has_start = times.from is not none or times.duration is not none
+}
+
 fn Draft.take_company(edit self, said: Phrase, is_asked: Bool, known: [Text]) {
   // Someone who was listed twice would make his own short name fit two people.
   heard = Set.of(known + @company.names).keys()
@@ -149,9 +187,24 @@ fn Draft.take_answer(edit self, text: Str, blank: Blank, known: [Text]) {
   asks_names = blank is :company | :witness
   said = parse(text, expects_names: asks_names)
   @take_place(said)
-  @take_times(said, blank)
+  if @hole is none { @take_times(said, blank) } else { @take_times_in_hole(said, blank) }
   if @subject is none { @take_company(said, asks_names, known) }
   if @setting is none and blank is :place | :setting { @setting = said.setting }
+}
+
+// Objects to a stay that wouldn't fill the hole. Whether there's time to row is left to the
+// notebook.
+fn Draft.check_hole(self, known: [Text]) {
+  hole = @hole else return
+  if @span is some(span) and not hole.contains(span) {
+    fail Objection {
+      reply: "I'm asking about {clock(hole.from)} until {clock(hole.until)}. Keep within that.",
+    }
+  }
+
+  if not @company.names.is_empty() and @company.names.all(name => known.has(name)) {
+    fail Objection { reply: "Nobody there is new to me. Give me a name that I haven't heard." }
+  }
 }
 
 // Returns the draft with this answer in it. `known` has the names that he has heard.
@@ -166,6 +219,7 @@ pub fn Draft.with_answer(self, text: Str, known: [Text]) -> Draft {
     }
   }
 
+  answered.check_hole(known)
   if answered == self { fail Objection { reply: blank.hint } }
   answered
 }

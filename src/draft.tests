@@ -133,3 +133,75 @@ test "a harbor is where you were if those words come anywhere but straight befor
   )
   expect scene().with_answer(answer, []).place == :harbor(:culver)
 }
+
+// "I have nothing for you from 11:01pm until 1:44am."
+fn hole() -> Draft { Draft.in_hole(Span { from: 121, until: 284 }) }
+
+test "for a hole he asks for each end of the stay, and assumes neither" {
+  expect after(hole(), ["Brackby with Ann"]) == "asks start"
+  expect after(hole(), [each("Brackby until 12 with Ann", "Brackby at 11:30 with Ann")])
+    == "asks start"
+  expect after(hole(), [each("Brackby from 11:05 with Ann", "Brackby since 11:05")]) == "asks end"
+  expect after(hole(), ["Brackby at 11:30 with Ann", "11:05"]) == "asks end"
+  expect after(hole(), ["Brackby for an hour"]) == "Starting when?"
+  expect after(hole(), ["Brackby at 11:30", "for an hour"]) == "Starting when?"
+}
+
+test "the ends of a stay in a hole can come in any order, bare or not" {
+  answers: List<Str> = each(
+    ["Brackby", "11:05", "12:05"],
+    ["Brackby", "I came at 11:05", "I left at 12:05"],
+    ["Brackby until 12:05", "11:05"],
+    ["Brackby until 12:05", "since 11:05"],
+    ["Brackby", "until 12:05", "11:05"],
+    ["Brackby from 11:05", "12:05"],
+    ["Brackby from 11:05", "for an hour"],
+    ["Brackby until 12:05", "for an hour"],
+    ["Brackby for an hour until 12:05"],
+    ["Brackby at 11:05 for an hour"],
+    ["Brackby at 11:05 until 12:05"],
+    ["Brackby at 11:30", "11:05", "12:05"],
+    ["Brackby at 1", "11:05", "12:05"],
+    ["from 11:05", "Brackby", "12:05"],
+    ["until 12:05", "Brackby", "11:05"],
+    ["Brackby from 11:30", "from 11:05", "12:05"],
+    ["Brackby from 11:30", "for an hour until 12:05"],
+  )
+  expect after(hole(), answers + ["Ann"])
+    == "I was at Brackby from 11:05pm until 12:05am, with Ann and nobody else."
+}
+
+test "a stay in a hole can't end before it began" {
+  expect after(hole(), [each("Brackby from 12:30", "Brackby from 12:30 with Ann"), "12"])
+    == "That would end before it began, at 12:30am."
+  expect after(hole(), ["Brackby until 12", "12:30"])
+    == "That would end before it began, at 12:30am."
+}
+
+test "a stay in a hole keeps within its minutes" {
+  expect after(hole(), ["Culver from 11:01 until 11:01 with Ann"])
+    == "I was at Culver at 11:01pm, with Ann."
+  expect after(hole(), ["Culver from 1:44 until 1:44 with Ann"])
+    == "I was at Culver at 1:44am, with Ann."
+  outside = each(
+    "from 11 until 12",
+    "from 1 until 1:45",
+    "from 11",
+    "until 1:45",
+    "at 3",
+    "for 2 minutes until 11:02",
+  )
+  expect after(hole(), ["Culver {outside}"])
+    == "I'm asking about 11:01pm until 1:44am. Keep within that."
+}
+
+test "a hole needs a harbor, and someone new" {
+  expect after(hole(), ["at sea"]) == "A harbor, please. Not the sea."
+  stay = "Culver from 12 until 1"
+  expect after(hole(), ["{stay} alone"]) == Blank.witness.hint
+  expect after(hole(), [stay, "nobody"]) == Blank.witness.hint
+  expect after(hole(), [stay, each("Old Tom", "tom", "only the old Tom")])
+    .starts_with("Nobody there is new")
+  expect after(hole(), [stay, "Tom and Ann"])
+    == "I was at Culver from 12:00am until 1:00am, with Old Tom and Ann and nobody else."
+}

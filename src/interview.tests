@@ -118,6 +118,7 @@ fn safe_answers(game: Interview) -> List<Text>? {
     :place => Harbor.all.map(harbor => "{harbor.title}") + ["at sea"]
     :setting => ["the inn"]
     :time => game.book.entries.map(entry => clock(entry.fact.span.from))
+    :start => [draft.hole?.from, draft.hole?.until].filter_map(edge => edge.map(clock))
     :end => ["for 0 minutes"]
     :company | :witness => [listed(company.map(name => as_he_says(name))), "alone", "Zed"]
     :agreement => ["yes", "no"]

@@ -72,7 +72,7 @@ pub fn Liar.reply(self, game: Interview) -> Text {
   match draft.next_blank() else panic("nothing was asked") {
     :place => scene.harbor.title
     :setting => scene.setting
-    :time => clock(scene.span.from)
+    :time | :start => clock(scene.span.from)
     :end => "from {clock(scene.span.from)} until {clock(scene.span.until)}"
     :company | :witness => scene.companion else "alone"
     :agreement => if draft.place == :harbor(scene.harbor) { "yes" } else { "no" }

@@ -116,6 +116,7 @@ pub fn follow_up(draft: Draft, blank: Blank) -> Text {
     }
     :setting => "Whereabouts, exactly?"
     :time => "When was that?"
+    :start => "When did you come?"
     :end => "Until when did you stay?"
     :company => "Who was with you{all_along}? Name everyone."
     :witness => "Who can swear to it? Name everyone who was with you{all_along}."

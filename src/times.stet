@@ -16,6 +16,8 @@ pub fn Span.at(minute: Minute) -> Span { Span { from: minute, until: minute } }
 
 pub fn Span.covers(self, minute: Int) -> Bool { @from <= minute <= @until }
 
+pub fn Span.contains(self, other: Span) -> Bool { @from <= other.from and other.until <= @until }
+
 pub fn Span.overlaps(self, other: Span) -> Bool { @from <= other.until and other.from <= @until }
 
 pub fn Span.first_shared_minute(self, other: Span) -> Minute? {
