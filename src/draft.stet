@@ -25,6 +25,7 @@ pub data Draft {
   subject: Text? = none,  // Who it's about, if not you.
   asked_minute: Minute? = none,  // The span has to cover this.
   hole: Span? = none,  // The span has to lie within this, and the company needs someone new.
+  longest_stay: Int? = none,  // In minutes from start to end.
   allows_sea: Bool = false,
   place: Place? = none,
   setting: Text? = none,
@@ -207,6 +208,16 @@ fn Draft.check_hole(self, known: [Text]) {
   }
 }
 
+fn Draft.check_length(self) {
+  (some(longest), some(span)) = (@longest_stay, @span) else return
+  length = span.until - span.from
+  if length > longest and @place != :sea {
+    fail Objection {
+      reply: "That's {length} minutes. I'll believe no stay of more than {longest}.",
+    }
+  }
+}
+
 // Returns the draft with this answer in it. `known` has the names that he has heard.
 pub fn Draft.with_answer(self, text: Str, known: [Text]) -> Draft {
   blank = @next_blank() else panic("a finished draft was given an answer")
@@ -220,6 +231,7 @@ pub fn Draft.with_answer(self, text: Str, known: [Text]) -> Draft {
   }
 
   answered.check_hole(known)
+  answered.check_length()
   if answered == self { fail Objection { reply: blank.hint } }
   answered
 }

@@ -205,3 +205,21 @@ test "a hole needs a harbor, and someone new" {
   expect after(hole(), [stay, "Tom and Ann"])
     == "I was at Culver from 12:00am until 1:00am, with Old Tom and Ann and nobody else."
 }
+
+test "a stay that's over the limit is refused, however its times were given" {
+  limited = Draft { ..each(scene(), Draft { ..scene(), subject: "Old Tom" }), longest_stay: 60 }
+  answers: List<Str> = each(
+    ["Culver until 12:01"],
+    ["Culver for 61 minutes"],
+    ["Culver since 9:59"],
+    ["Culver since 10:30", "11:31"],
+    ["until 12", "Culver from 10:59"],
+  )
+  expect after(limited, answers) == "That's 61 minutes. I'll believe no stay of more than 60."
+  expect after(limited, ["Culver until 12"]) == "asks company"
+}
+
+test "time at sea isn't a stay, so it has no limit" {
+  expect after(Draft { ..scene(), longest_stay: 60 }, ["at sea until 2"])
+    == "I was at sea from 11:00pm until 2:00am."
+}
