@@ -2,11 +2,14 @@
 import random { Rng }
 import ./cast
 import ./draft { Draft, Question }
+import ./inspector { Plan }
 import ./nights { can_both_be_true, is_fair_reason }
 import ./notebook { Clash, Entry, Notebook, can_all_be_true, is_first_clash, places_witnesses }
-import ./questions { agenda }
+import ./questions
 import ./remarks
 import ./smuggling { RealNight }
+
+pub type Opponent = officer | inspector
 
 pub type Stage =
   | asking(Question, Draft)  // The question as he put it, and the statement so far.
@@ -20,11 +23,13 @@ pub data Line { question: Int, speaker: Speaker, text: Text }
 
 // `number` is the current question's, from 1.
 pub type Interview {
+  pub readonly opponent: Opponent,
   pub readonly real: RealNight,
   pub readonly book: Notebook,
   pub readonly stage: Stage,
   pub readonly number: Int,
   pub readonly transcript: List<Line>,
+  plan: Plan,  // Only the Inspector uses this.
   rng: Rng,
 }
   // Nobody is accused over a story that could be true, or over something that isn't in the book.
@@ -36,17 +41,41 @@ pub type Interview {
     is_fair_reason(clash.reason, clash.earlier.fact, clash.later.fact)
   }
 
-// The same seed and the same answers always give the same interview.
-pub fn Interview.new(seed: Int) -> Interview {
+fn next_question(
+  opponent: Opponent,
+  number: Int,
+  real: RealNight,
+  entries: [Entry],
+  edit plan: Plan,
+  edit rng: Rng,
+) -> Question? {
+  match opponent {
+    :officer => questions.ask(number, real, entries, edit rng)
+    :inspector => plan.ask(number, real, entries, edit rng)
+  }
+}
+
+// The same seed, opponent and answers always give the same interview.
+pub fn Interview.new(seed: Int, opponent: Opponent = :officer) -> Interview {
   claim result.book.entries == result.real.evidence + [result.real.oath()]
   claim places_witnesses(result.book.entries)
 
-  var rng = random.new(seed)
+  var rng = random.new(seed), plan = Plan.new()
   real = RealNight.new(edit rng)
   book = real.opening_notebook()
-  first = questions.ask(1, real, book.entries, edit rng)
+  first = next_question(opponent, 1, real, book.entries, edit plan, edit rng)
+    else panic("he has nothing to ask")
   transcript: List<Line> = [Line { question: 1, speaker: :officer, text: first.prompt }]
-  Interview { real, book, stage: :asking(first, first.draft), number: 1, transcript, rng }
+  Interview {
+    opponent,
+    real,
+    book,
+    stage: :asking(first, first.draft),
+    number: 1,
+    transcript,
+    plan,
+    rng,
+  }
 }
 
 fn Interview.say(edit self, speaker: Speaker, text: Str) {
@@ -54,13 +83,19 @@ fn Interview.say(edit self, speaker: Speaker, text: Str) {
 }
 
 fn Interview.move_on(edit self) {
-  if @number == agenda.size {
+  question = next_question(
+    @opponent,
+    @number + 1,
+    @real,
+    @book.entries,
+    edit @plan,
+    edit @rng,
+  ) else {
     @stage = :cleared
     return
   }
 
   @number += 1
-  question = questions.ask(@number, @real, @book.entries, edit @rng)
   @stage = :asking(question, question.draft)
   @say(:officer, question.prompt)
 }

@@ -3,6 +3,7 @@ import sha256
 import ./chart { Harbor }
 import ./draft { Objection }
 import ./liar { Liar }
+import ./questions { agenda }
 import ./times { clock }
 import ./wording { as_he_says, listed }
 

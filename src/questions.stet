@@ -84,9 +84,15 @@ fn gap(minute: Minute, edit rng: Rng) -> Question {
   }
 }
 
-// Returns the question with this number, from 1. `entries` is the notebook so far.
-pub fn ask(number: Int, real: RealNight, entries: [Entry], edit rng: Rng) -> Question {
-  match agenda[number - 1] {
+// `number` is the new question's, from 1, and `entries` is the notebook so far.
+pub fn ask_from(
+  angle: Angle,
+  number: Int,
+  real: RealNight,
+  entries: [Entry],
+  edit rng: Rng,
+) -> Question {
+  match angle {
     :alibi => alibi(real)
     :early_sighting => sighting(real.early_sighting, edit rng)
     :late_sighting => sighting(real.late_sighting, edit rng)
@@ -95,9 +101,14 @@ pub fn ask(number: Int, real: RealNight, entries: [Entry], edit rng: Rng) -> Que
         least_explained_minute(entries) else return recall.ask(:leading, number, entries, edit rng)
       gap(minute, edit rng)
     }
-    :again(angle) => recall.ask(angle, number, entries, edit rng)
+    :again(kind) => recall.ask(kind, number, entries, edit rng)
     :alibi_again => alibi_again(real)
   }
+}
+
+// Returns the officer's question with this number, or none if he has run out.
+pub fn ask(number: Int, real: RealNight, entries: [Entry], edit rng: Rng) -> Question? {
+  ask_from(try agenda.get(number - 1), number, real, entries, edit rng)
 }
 
 // Returns what he says to get a blank filled that the question itself didn't ask for.

@@ -1,0 +1,103 @@
+import ./draft { Objection }
+import ./interview { Interview }
+import ./wording { sentence }
+
+// On night 7, these answer his first three questions.
+pub const opening_answers: List<Text> = [
+  "Culver until 2 with only Tom",
+  "the inn until 11 with only Silas",
+  "the chapel until 3:10 alone",
+]
+
+// After the opening, these fill every hole.
+pub const five_stays: List<Text> = [
+  "Brackby from 11:05 until 12:05 with Ann",
+  "Culver from 12:30 until 1:30 with Dick",
+  "Fulmar from 9:05 until 10:05 with Bess",
+  "Dunlin from 3:15 until 4:10 with Cole",
+  "Dunlin from 2:20 until 2:50 with Eve",
+]
+
+fn after_opening(answers: [Text] = []) -> Interview {
+  var game = Interview.new(7, :inspector)
+  for answer in opening_answers + answers { game.answer(answer) }
+  game
+}
+
+fn asked(game: Interview) -> Text { game.transcript.last()?.text else "" }
+
+fn hole_prompt(from: Str, until: Str) -> Text {
+  "I have nothing for you from {from} until {until}. Where did you put in?"
+}
+
+test "a night has the same sightings, oath and first question for both" (seed: Int) {
+  (officers, inspectors) = (Interview.new(seed), Interview.new(seed, :inspector))
+  expect inspectors.book.entries == officers.book.entries and asked(inspectors) == asked(officers)
+}
+
+test "after the alibi and the two sightings, he asks about the widest hole" {
+  expect holes.find(Interview.new(7, :inspector).book.entries).size == 3
+  game = after_opening()
+  expect game.number == 4 and asked(game) == hole_prompt("11:01pm", "1:44am")
+  expect holes.find(game.book.entries).map(hole => hole.spare_minutes) == [70, 140, 50, 60]
+}
+
+test "he objects to a stay that doesn't fill the hole, and says why" {
+  var game = after_opening()
+  for (answer, why) in [
+    ("at sea", "Not the sea"),
+    ("Brackby from 11 until 12 with Ann", "Keep within that"),
+    ("Culver from 1 until 1:45 with Ann", "Keep within that"),
+    ("Brackby from 11:05 until 12:06 with Ann", "no stay of more than 60"),
+    ("Brackby from 11:05 until 12:05 alone", "needs a witness"),
+    ("Brackby from 11:05 until 12:05 with Tom", "Nobody there is new"),
+    ("Brackby from 11:05 until 12:05 with Silas and the harbor watch", "Nobody there is new"),
+  ] {
+    game.answer(answer) catch objection { expect objection.reply.contains(why) }
+    expect game.stage == after_opening().stage and game.transcript == after_opening().transcript
+  }
+}
+
+test "he objects to a long alibi, which the officer takes" {
+  var game = Interview.new(7, :inspector), officers = Interview.new(7)
+  expect game.answer("Culver from 1 until 2:30 with Tom") fails Objection { .. }
+  officers.answer("Culver from 1 until 2:30 with Tom")
+  expect game.number == 1 and officers.number == 2
+}
+
+test "a stay can be given a part at a time, and what it leaves may still be a hole" {
+  game = after_opening(["Brackby", "11:05", "12:05", "Ann"])
+  expect game.book.entries.last().map(sentence)
+    == "I was at Brackby from 11:05pm until 12:05am, with Ann and nobody else."
+  expect game.number == 5 and asked(game) == hole_prompt("12:06am", "1:44am")
+}
+
+test "of two equal holes he takes the earlier" {
+  game = after_opening(["Brackby from 11:10 until 12:10 with Ann"])
+  expect holes.find(game.book.entries).count(hole => hole.spare_minutes == 70) == 2
+  expect asked(game) == hole_prompt("9:01pm", "10:44pm")
+}
+
+test "too little time to row is a clash, for you or for a companion" {
+  expect after_opening(["Culver from 11:10 until midnight with Ann"]).stage is :accused(clash)
+    and clash.earlier.source == :answer(2)
+    and wording.explanation(clash).contains("25 minutes' row between Brackby and Culver")
+  expect after_opening(["Culver from 12:30 until 1:30 with Ann and Silas"]).stage is :accused(clash)
+    and sentence(clash.earlier).contains("saw Silas at Eelmouth")
+  expect after_opening(["Culver from 12:30 until 1:30 with Ann and Tom"]).number == 5
+}
+
+test "he asks about holes until none is left" {
+  for at, from in ["11:01pm", "12:06am", "9:01pm", "3:11am", "2:01am"] {
+    game = after_opening(five_stays[..at])
+    expect game.number == 4 + at and asked(game).starts_with("I have nothing for you from {from} ")
+  }
+
+  expect holes.find(after_opening(five_stays).book.entries) == []
+}
+
+test "21 spare minutes get another question" {
+  game = after_opening(five_stays[..4] + ["Dunlin from 2:20 until 2:49 with Eve"])
+  expect holes.find(game.book.entries).map(hole => hole.spare_minutes) == [21]
+  expect game.number == 9 and asked(game) == hole_prompt("2:50am", "3:09am")
+}
