@@ -4,6 +4,7 @@ import ./draft { Draft, Question }
 import ./holes { Hole }
 import ./notebook { Entry }
 import ./questions { Angle }
+import ./recall { questions_in_sight }
 import ./smuggling { RealNight }
 import ./times { clock }
 
@@ -12,7 +13,10 @@ pub const longest_stay = 60
 const opening: List<Angle> = [:alibi, :early_sighting, :late_sighting]
 
 // What he has still to ask, apart from the holes, which he finds in the notebook.
-pub type Plan { has_asked_last: Bool = false }
+pub type Plan {
+  to_revisit: List<Int> = [],  // The questions whose stays he hasn't gone back over.
+  has_asked_last: Bool = false,
+}
 
 pub fn Plan.new() -> Plan { Plan {} }
 
@@ -20,6 +24,14 @@ fn about_hole(hole: Hole) -> Question {
   missing = hole.missing
   prompt = "I have nothing for you from {clock(missing.from)} until {clock(missing.until)}. Where did you put in?"
   Question { prompt, draft: Draft.in_hole(missing) }
+}
+
+// The opening gives him three stays, so there's always one that has scrolled away.
+fn Plan.take_old_stay(edit self, number: Int, edit rng: Rng) -> Int {
+  out_of_sight = @to_revisit.filter(question => question < number - questions_in_sight)
+  chosen = rng.choice(out_of_sight) else panic("every stay is still in sight")
+  @to_revisit.retain(question => question != chosen)
+  chosen
 }
 
 fn Plan.choose(
@@ -30,10 +42,20 @@ fn Plan.choose(
   edit rng: Rng,
 ) -> Question? {
   if number <= opening.size {
+    @to_revisit.push(number)
     return questions.ask_from(opening[number - 1], number, real, entries, edit rng)
   }
 
-  if holes.widest(entries) is some(hole) { return about_hole(hole) }
+  if holes.widest(entries) is some(hole) {
+    @to_revisit.push(number)
+    return about_hole(hole)
+  }
+
+  if not @to_revisit.is_empty() {
+    question = @take_old_stay(number, edit rng)
+    return recall.revisit(question, entries, edit rng)
+  }
+
   if @has_asked_last { return none }
   @has_asked_last = true
   questions.ask_from(:alibi_again, number, real, entries, edit rng)

@@ -1,6 +1,9 @@
+import random
 import ./draft { Objection }
 import ./interview { Interview }
+import ./plodder
 import ./wording { sentence }
+import ./chart
 
 // On night 7, these answer his first three questions.
 pub const opening_answers: List<Text> = [
@@ -100,4 +103,103 @@ test "21 spare minutes get another question" {
   game = after_opening(five_stays[..4] + ["Dunlin from 2:20 until 2:49 with Eve"])
   expect holes.find(game.book.entries).map(hole => hole.spare_minutes) == [21]
   expect game.number == 9 and asked(game) == hole_prompt("2:50am", "3:09am")
+}
+
+// Returns the questions at which you gave a stay that the current one could be about.
+fn stays_asked_about(game: Interview, stays: Int) -> List<Int> {
+  :asking(question, _) = game.stage else panic("the interview is over")
+  game.book.entries.filter_map(entry => {
+    (:answer(number), :ashore(_, company)) = (entry.source, entry.fact.whereabouts) else return none
+    is_meant = if question.draft.span is some(span) {
+      entry.fact.span.overlaps(span)
+    } else {
+      company.names.has(question.draft.company.names[0])
+    }
+
+    if is_meant and number <= stays { some(number) } else { none }
+  })
+}
+
+test "he goes back over all eight stays, and lets you go after 17 questions" {
+  var game = after_opening(five_stays), revisited = List<Int>()
+  for number in 9..=16 {
+    revisited.append(stays_asked_about(game, 8))
+    plodder.play(edit game, stop_at: number + 1)
+  }
+
+  expect revisited.sorted() == [1, 2, 3, 4, 5, 6, 7, 8] and revisited[0] is not (7 | 8)
+  expect asked(game).contains("At 1:45am") and asked(game).contains("who was with you?")
+  plodder.play(edit game)
+  expect game.stage is :cleared and game.number == 17
+}
+
+// Fills each hole with a stay of any length, anywhere that's safe, often with an old friend along.
+fn with_holes_filled(seed: Int) -> Interview {
+  var game = Interview.new(seed, :inspector), rng = random.new(seed)
+  plodder.play(edit game, stop_at: 4)
+  while copy game.stage is :asking(_, draft) and draft.hole is some(hole) {
+    from = rng.between(hole.from, hole.until)
+    times = "from {clock(from)} until {clock(rng.between(from, min(from + 60, hole.until)))}"
+    friend = if rng.chance(0.5) { " and {plodder.stranger(1)}" } else { "" }
+    var next = copy game
+    next.answer(
+      "{chart.Harbor.all[rng.below(6)].title} {times} with {plodder.stranger(game.number)}{friend}"
+    )
+    if next.stage is not :accused(_) { game = next }
+  }
+
+  game
+}
+
+test "on any night he goes back once over each stay, but not one that's still in sight" {
+  var first_picks = Set<Int>(), kinds = Set<Text>()
+  for seed in 0..60 {
+    var game = with_holes_filled(seed), revisited = List<Int>()
+    stays = game.number - 1
+    for number in stays + 1..=2 * stays {
+      [stay] =
+        stays_asked_about(game, stays) else panic("night {seed} has an unclear question {number}")
+      expect stay < number - 2
+      revisited.push(stay)
+      if number == stays + 1 and game.stage is :asking(_, draft) {
+        kinds.add("{draft.wants} {draft.subject is none}")
+        first_picks.add(stay)
+      }
+
+      plodder.play(edit game, stop_at: number + 1)
+    }
+
+    expect revisited.sorted() == List.filled_by(stays, at => at + 1)
+    expect asked(game).starts_with("That's all.")
+    plodder.play(edit game)
+    expect game.stage is :cleared and game.number == 2 * stays + 1
+  }
+
+  expect first_picks.size > 5 and kinds.size == recall.Angle.all.size
+}
+
+test "he objects to a stay of more than an hour at every question that takes one" (seed: u8) {
+  var game = with_holes_filled(seed)
+  while copy game.stage is :asking(_, draft) {
+    from = min(draft.span?.from else 0, times.dawn - 61)
+    game.answer("from {clock(from)} for 61 minutes") catch objection {
+      expect objection.reply.contains("61 minutes") or draft.next_blank() == :agreement
+    }
+
+    expect game.stage is :asking(_, after) and after == draft
+    plodder.play(edit game, stop_at: game.number + 1)
+  }
+}
+
+test "the same night and answers give the same interview, whatever was refused on the way" (
+  seed: u8,
+) {
+  var game = with_holes_filled(seed), again = Interview.new(seed, :inspector)
+  plodder.play(edit game)
+  for line in game.transcript.filter(line => line.speaker is :player) {
+    expect again.answer("perhaps") fails Objection { .. }
+    again.answer(line.text)
+  }
+
+  expect again.transcript == game.transcript and again.stage is :cleared
 }

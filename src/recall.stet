@@ -128,9 +128,7 @@ fn leading(scene: Scene, minute: Minute, edit rng: Rng) -> Question {
   Question { prompt, draft: Draft { ..Draft.about(minute, [:agreement]), place: :harbor(harbor) } }
 }
 
-// `number` is the new question's, and `entries` is the notebook so far.
-pub fn ask(angle: Angle, number: Int, entries: [Entry], edit rng: Rng) -> Question {
-  scene = choose_scene(angle, number, entries, edit rng)
+fn ask_about(scene: Scene, angle: Angle, edit rng: Rng) -> Question {
   minute = minute_within(scene.span, edit rng)
   match angle {
     :harbor_again => harbor_again(scene, minute, edit rng)
@@ -139,4 +137,40 @@ pub fn ask(angle: Angle, number: Int, entries: [Entry], edit rng: Rng) -> Questi
     :companions_time => companions_time(pick(scene.company.names, edit rng))
     :leading => leading(scene, minute, edit rng)
   }
+}
+
+// `number` is the new question's, and `entries` is the notebook so far.
+pub fn ask(angle: Angle, number: Int, entries: [Entry], edit rng: Rng) -> Question {
+  scene = choose_scene(angle, number, entries, edit rng)
+  ask_about(scene, angle, edit rng)
+}
+
+// Returns the companions who weren't with you at any other time.
+fn met_only_in(scene: Scene, entries: [Entry]) -> List<Text> {
+  scene.company.names.filter(
+    name => not entries.any(
+      entry => entry.fact.whereabouts is :ashore(_, company)
+        and company.names.has(name)
+        and not scene.span.contains(entry.fact.span)
+    )
+  )
+}
+
+// Goes back over the stay that you gave at this question, from any angle that suits it.
+pub fn revisit(question: Int, entries: [Entry], edit rng: Rng) -> Question {
+  told = entries.first_where(entry => entry.source == :answer(question))
+    else panic("that question wasn't answered")
+  scene = scene_in(told) else panic("that answer wasn't a stay")
+
+  // Asking when you were together names no time, so only the name can say which stay he means.
+  met_once = met_only_in(scene, entries)
+  angles = Angle.all.filter(angle => if angle is :companions_time {
+    not met_once.is_empty()
+  } else {
+    not angle.needs_companion or not scene.company.names.is_empty()
+  })
+
+  angle = angles[rng.below(angles.size)]
+  if angle is :companions_time { return companions_time(pick(met_once, edit rng)) }
+  ask_about(scene, angle, edit rng)
 }
