@@ -2,9 +2,12 @@ import codec
 import sha256
 import ./chart { Harbor }
 import ./draft { Objection }
+import ./facts { Company, Fact }
+import ./holes
 import ./liar { Liar }
+import ./plodder
 import ./questions { agenda }
-import ./times { clock }
+import ./times { Minute, Span, clock, dawn, dusk }
 import ./wording { as_he_says, listed }
 
 fn alibi_harbor(game: Interview) -> Harbor {
@@ -121,6 +124,7 @@ fn safe_answers(game: Interview) -> List<Text>? {
     :time => game.book.entries.map(entry => clock(entry.fact.span.from))
     :start => [draft.hole?.from, draft.hole?.until].filter_map(edge => edge.map(clock))
     :end => ["for 0 minutes"]
+    :witness if draft.hole is not none => [plodder.stranger(game.number)]
     :company | :witness => [listed(company.map(name => as_he_says(name))), "alone", "Zed"]
     :agreement => ["yes", "no"]
   }
@@ -162,6 +166,93 @@ test "however odd the story so far, the next question has a safe answer" {
 
     expect game.stage is :cleared
   }
+}
+
+// Returns a loose answer, or a whole stay near the time that he's asking about.
+fn odd_answer(game: Interview, edit rng: Rng) -> Text {
+  :asking(_, draft) = game.stage else panic("the interview is over")
+  near = draft.hole else draft.span else Span { from: dusk, until: dawn }
+  if rng.chance(0.5) { return wording.pick(loose_answers, edit rng) }
+  from = max(dusk, rng.between(near.from, near.until) - rng.below(2) * rng.below(62))
+  known = cast.names_in(game.book.entries)
+  names = rng.sample(known + [plodder.stranger(game.number)], rng.below(2))
+    + rng.sample([plodder.stranger(game.number)], rng.below(2))
+  company = if names.is_empty() { "" } else { " with {listed(names)}" }
+  "{Harbor.all[rng.below(6)].title} from {clock(from)} for {rng.below(62)} minutes{company}"
+}
+
+// This uses none of the Inspector's own search for holes.
+fn most_spare_minutes(entries: [Entry]) -> Int {
+  stays = entries
+    .filter(entry => entry.fact.whereabouts is :ashore(_, _))
+    .map(entry => entry.fact)
+    .sorted_by(fact => fact.span.from)
+  var latest = copy stays[0], most = 0
+  for stay in stays {
+    (some(from), some(to)) = (latest.harbor(), stay.harbor()) else panic("a stay has a harbor")
+    most = max(most, stay.span.from - latest.span.until - chart.rowing_minutes(from, to))
+    if stay.span.until > latest.span.until { latest = stay }
+  }
+
+  most
+}
+
+test "however odd the story, the Inspector's next question has a safe answer, and he stops with no hole left" {
+  set_time_limit(120s)
+  for seed in 0..60 {
+    var game = Interview.new(seed, :inspector), rng = random.new(seed)
+    while game.stage is :asking(_, _) {
+      answers = safe_answers(game) else panic("night {seed} has no way past question {game.number}")
+      var next = copy game
+      for _ in 0..30 {
+        next.answer(odd_answer(next, edit rng)) catch _ {}
+        if next.stage is :accused(_) { next = game }
+        if next.number > game.number or next.stage is :cleared { break }
+      }
+
+      if next.number > game.number or next.stage is :cleared {
+        game = next
+      } else {
+        for answer in answers { game.answer(answer) }
+      }
+    }
+
+    expect game.stage is :cleared and most_spare_minutes(game.book.entries) <= 20
+    expect game.book.entries.all(
+      entry => entry.source is :oath or entry.fact.span.until - entry.fact.span.from <= 60
+    )
+  }
+}
+
+fn with_ann(harbor: Harbor, minute: Minute) -> Entry {
+  fact = Fact { span: Span.at(minute), whereabouts: :ashore(harbor, Company { names: ["Ann"] }) }
+  Entry { source: :answer(4), fact }
+}
+
+test "a hole can be filled even if the oath forbids staying on where you were" {
+  var forbidden = 0
+  for seed in 0..1000 {
+    var game = Interview.new(seed, :inspector)
+    plodder.play(edit game, stop_at: 4)
+    landing = game.real.landing
+    var book = copy game.book
+    if book.write(with_ann(landing.harbor, landing.span.from - 1)) is not none { continue }
+    hole = holes.find(book.entries).first_where(each => each.missing.from == landing.span.from)
+      else continue
+    forbidden += 1
+    expect book.write(with_ann(landing.harbor, hole.missing.from)) is not none
+    expect book.write(with_ann(alibi_harbor(game), hole.missing.until)) is none
+  }
+
+  expect forbidden > 5
+}
+
+test "the Inspector runs out of questions even if every stay takes no time" {
+  set_time_limit(120s)
+  var game = Interview.new(7, :inspector)
+  plodder.play(edit game)
+  expect game.stage is :cleared and most_spare_minutes(game.book.entries) == 20
+  expect game.number == 477
 }
 
 test "he doesn't go back to one stay twice running while there are others" {
