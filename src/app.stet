@@ -1,6 +1,6 @@
 // The state of the whole program: which screen is up, the interview, and what's being typed.
 import ./draft { Draft }
-import ./interview { Interview, is_judged }
+import ./interview { Interview, Opponent, is_judged }
 import ./paging { Bookmark, Page }
 import ./times { Minute, dusk }
 
@@ -19,8 +19,8 @@ pub type App {
   pub replay_minute: Minute = dusk,
 }
 
-pub fn App.new(night: Int, is_briefing: Bool = true) -> App {
-  App { night, game: Interview.new(night), is_briefing, bookmark: Bookmark.new() }
+pub fn App.new(night: Int, opponent: Opponent = :officer, is_briefing: Bool = true) -> App {
+  App { night, game: Interview.new(night, opponent), is_briefing, bookmark: Bookmark.new() }
 }
 
 pub fn random_night() -> Int { 1 + Random.below(99_999) }

@@ -4,7 +4,7 @@ import ./notebook { Entry }
 import ./times { Minute, Span, dawn, dusk }
 
 // Any more spare minutes than this make a hole.
-const most_spare_minutes = 20
+pub const most_spare_minutes = 20
 
 // `missing` runs from the first to the last minute in which the notebook has you in no harbor.
 pub data Hole { missing: Span, spare_minutes: Int }

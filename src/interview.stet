@@ -9,7 +9,14 @@ import ./questions
 import ./remarks
 import ./smuggling { RealNight }
 
-pub type Opponent = officer | inspector
+pub table Opponent | title: Str {
+  officer          | "the officer"
+  inspector        | "the Inspector"
+}
+
+pub fn Opponent.other(self) -> Opponent {
+  if self is :officer { :inspector } else { :officer }
+}
 
 pub type Stage =
   | asking(Question, Draft)  // The question as he put it, and the statement so far.

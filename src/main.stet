@@ -1,4 +1,4 @@
-// alibi [NIGHT]
+// alibi [--inspector] [NIGHT]
 //
 // An Alibi in the Fog: invent a smuggler's night, and have it survive a customs officer.
 import cli
@@ -11,7 +11,8 @@ import ./view
 
 // Invent an alibi, one answer at a time.
 data Options {
-  night: Int?,  // replay the night with this number
+  night: Int?,      // replay the night with this number
+  inspector: Bool,  // face the Inspector, who wants the whole night
 }
 
 Options is cli.Cli { night as "NIGHT" }
@@ -34,7 +35,10 @@ fn run_on_screen(edit app: App) -> ui.Ending {
 
 fn main() -> u8 {
   options = cli.read<Options>("alibi") catch e { return cli.report(e) }
-  var app = App.new(options.night else random_night())
+  var app = App.new(
+    options.night else random_night(),
+    if options.inspector { :inspector } else { :officer },
+  )
   ending = run_on_screen(edit app) catch e {
     return io.report(1, "alibi: can't use the terminal: {e}")
   }

@@ -35,3 +35,11 @@ test "it says so if there's no terminal" {
   Terminal.attached = false
   expect main() == 1 and Log.lines.any(line => line.contains("can't use the terminal"))
 }
+
+test "--inspector sends for him, with or without a night" {
+  run_as_written()
+  args: List<Text> = each(["--inspector"], ["--inspector", "7"], ["7", "--inspector"], ["7"])
+  Env.arguments = args
+  Stdin.after(2s, "q")
+  expect main() == 0 and Stdout.out.contains("send for the officer") == args.has("--inspector")
+}

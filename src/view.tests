@@ -2,6 +2,7 @@
 import random
 import ./cast
 import ./chart { Harbor, rowing_minutes }
+import ./inspector { five_stays, opening_answers }
 import ./liar { Liar }
 import ./story
 
@@ -606,5 +607,68 @@ test "each verdict's help line gives the keys that leave it, and they work" {
     expect desk.session.has_quit() == (key == ctrl_q) and desk.app.is_briefing == (key == ctrl_n)
     expect (desk.app.game.stage is :asking(_, _)) == (key != ctrl_q)
     if key == ctrl_r { expect desk.app.night == 7 and desk.app.game.number == 1 }
+  }
+}
+
+// Faces the Inspector on night 7, and gives these answers.
+fn Desk.inspected(answers: [Text], size: (Int, Int) = (80, 24)) -> Desk {
+  var desk = Desk { app: App.new(7, :inspector), session: ui.Session.new(size) }
+  for answer in [""] + answers { _ = desk.press("{answer}\r") }
+  desk
+}
+
+fn Desk.title(edit self) -> Text { @press("").lines()[0] }
+
+test "i on the briefing changes opponents, and the briefing gives the chosen one's rules" {
+  for night in 0..20 {
+    var desk = Desk { app: App.new(night), session: ui.Session.new((80, 24)) }
+    officers = desk.press("")
+    expect officers.contains("i send for the Inspector") and not desk.title().contains("Inspector")
+    expect not officers.contains("minutes")
+    rules = text_pane(desk.press("i"), 80)
+    for rule in [
+      "More than 20 minutes",
+      "someone new",
+      "over 60 minutes",
+      "each name is one person.",
+    ] {
+      expect rules.contains(squeezed(rule))
+    }
+
+    expect desk.title() == "An Alibi in the Fog · the Inspector · night {night}"
+    expect desk.press("i") == officers
+  }
+}
+
+test "Ctrl-R and Ctrl-N keep the opponent" {
+  var desk = Desk { app: App.new(7), session: ui.Session.new((80, 24)) }
+  first_question = desk.press("i\r")
+  expect desk.title().contains("Inspector") and desk.title().ends_with("Question 1, 3 holes left")
+  expect desk.press("Eelmouth until 2 with Tom\r").contains("You're under arrest.")
+  expect desk.title().contains("Inspector") and desk.title().ends_with("question 1, 3 holes left")
+  expect desk.press(ctrl_r) == first_question
+  _ = desk.press("Eelmouth until 2 with Tom\r")
+  expect text_pane(desk.press(ctrl_n), 80).contains(squeezed("the Inspector wants the whole night"))
+  expect desk.press("i\r").contains("Question 1 of 14") and not desk.title().contains("Inspector")
+}
+
+test "the title line counts the holes that are left" {
+  expect Desk.inspected(opening_answers).title().ends_with("Question 4, 4 holes left")
+  expect Desk.inspected(opening_answers + five_stays).title().ends_with("Question 9, 0 holes left")
+  short_of_it = five_stays[..4] + ["Dunlin from 2:20 until 2:49 with Eve"]
+  expect Desk.inspected(opening_answers + short_of_it).title().ends_with("Question 9, 1 hole left")
+}
+
+test "the title line names the Inspector, whatever the window and the night" {
+  night = each(7, 99_999, Int.min_value())
+  for columns in [20, 30, 38, 50, 60, 74, 80, 130] {
+    var desk = Desk { app: App.new(night, :inspector), session: ui.Session.new((columns, 40)) }
+    expect desk.title().contains("Inspector")
+    _ = desk.press("\r")
+    expect desk.title().contains("Inspector") and (columns < 38 or desk.title().ends_with("left"))
+    _ = desk.press("{desk.app.game.real.landing.harbor.title} for 0 minutes with Tom\r")
+    expect desk.app.game.stage is :accused(_) and desk.title().contains("Inspector")
+    expect columns < 80
+      or desk.title().contains("night {night} ") and desk.title().ends_with("left")
   }
 }
