@@ -9,7 +9,7 @@ import ./notebook { Entry }
 import ./paging { Room }
 import ./palette { alarm, muted, officer, plain, player, strong }
 import ./recall { questions_in_sight }
-import ./times { clock }
+import ./times { Minute, clock }
 import ./wording { aside, listed, sentence, when, with_whom }
 
 const least_width = 20
@@ -38,6 +38,12 @@ fn evidence(game: Interview, width: Size) -> List<List<Run>> {
   }
 
   lines.push(Run { text: oath, style: strong })
+
+  // His question may scroll away as he follows it up, so a hole's minutes are kept here.
+  if game.stage is :asking(_, draft) and draft.hole is some(hole) {
+    lines.push(Run { text: "Missing: {clock(hole.from)} until {clock(hole.until)}", style: officer })
+  }
+
   lines.flat_map(line => tui.wrap([line], width))
 }
 
@@ -80,12 +86,19 @@ pub fn conversation(game: Interview, width: Size) {
   ui.canvas((edit frame) => draw_transcript(edit frame, game))
 }
 
+fn clock_or_blank(minute: Minute?) -> Text { minute.map(clock) else "____" }
+
+// Neither end of a stay in a hole is shown until it has been given.
+fn times_so_far(draft: Draft) -> Text {
+  if draft.hole is none { return if draft.span is some(span) { when(span) } else { "at ____" } }
+  "from {clock_or_blank(draft.came())} until {clock_or_blank(draft.left())}"
+}
+
 // Returns an unfinished statement, with a line for each part that it lacks.
 fn with_blanks(draft: Draft) -> Text {
   who = if draft.subject is some(name) { "{wording.capitalized(name)} was" } else { "I was" }
   place = if draft.place is some(:harbor(harbor)) { harbor.title } else { "____" }
-  time = if draft.span is some(span) { when(span) } else { "at ____" }
-  "{who} at {place}{aside(draft.setting)} {time}{with_whom(draft.company)}…"
+  "{who} at {place}{aside(draft.setting)} {times_so_far(draft)}{with_whom(draft.company)}…"
 }
 
 // A misspelled name would be a different person, so the player is told which names are new.

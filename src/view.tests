@@ -4,6 +4,7 @@ import ./cast
 import ./chart { Harbor, rowing_minutes }
 import ./inspector { five_stays, opening_answers }
 import ./liar { Liar }
+import ./plodder
 import ./story
 
 const ctrl_n = "\x0e"
@@ -671,4 +672,48 @@ test "the title line names the Inspector, whatever the window and the night" {
     expect columns < 80
       or desk.title().contains("night {night} ") and desk.title().ends_with("left")
   }
+}
+
+test "the preview of a stay in a hole has a blank for each end that he lacks" {
+  var desk = Desk.inspected(opening_answers)
+  expect desk.press("").contains("So far: I was at ____ from ____ until ____…")
+  expect desk.press("Brackby at 11:30").contains("So far: I was at Brackby from ____ until ____…")
+  screen = desk.press("\x15Brackby until 12:05\r")
+  expect screen.contains("from ____ until 12:05am…") and screen.contains("When did you come?")
+  expect desk.press("11:05\r").contains("So far: I was at Brackby from 11:05pm until 12:05am…")
+  expect desk.press("Ann")
+    .contains("He'll write: I was at Brackby from 11:05pm until 12:05am, with Ann and nobody")
+}
+
+test "a hole's minutes stay in sight through his follow-ups, however long the answers" {
+  var desk = Desk.inspected(opening_answers, each((80, 24), (40, 24)))
+  for answer in ["the inn {rambling(400)}", "Brackby", "11:05", "12:05", "Ann {rambling(400)}"] {
+    var screen = desk.press(pasted(answer))
+    loop {
+      expect desk.app.game.number == 4 and screen.contains("Missing: 11:01pm until 1:44am")
+      if not screen.contains("↓") { break }
+      screen = desk.press(down)
+    }
+
+    _ = desk.press("\r")
+  }
+
+  expect desk.press("").contains("Missing: 12:06am until 1:44am")
+  expect not Desk.inspected(opening_answers + five_stays).press("").contains("Missing")
+}
+
+test "at 80 by 24, a question about a hole is shown whole, beside the chart" {
+  screen = Desk.inspected(opening_answers).press("")
+  asked = "I have nothing for you from 11:01pm until 1:44am. Where did you put in?"
+  expect text_pane(screen, 80).contains(squeezed(asked)) and screen.contains("░ Brackby ░")
+}
+
+test "the Inspector's objections cost nothing, and he gives no warning of a clash" {
+  var desk = Desk.inspected(opening_answers)
+  expect desk.objection_to("at sea").contains(squeezed("Not the sea."))
+  expect desk.objection_to("Brackby from 11:05 until 12:06 with Ann").contains("61minutes")
+  expect preview_on(desk.press("Culver from 11:10 until midnight with Ann")) == squeezed(
+    "He'll write: I was at Culver from 11:10pm until 12:00am, with Ann. New to him: Ann."
+  )
+  expect desk.press("\r").contains("At question 2 you told me:")
 }
