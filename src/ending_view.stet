@@ -79,6 +79,10 @@ pub fn show(edit app: App, columns: Size) {
   now = app.replay_minute
 
   ui.text("He shuts his notebook. “It could have happened. You may go.”", style: officer)
+  if app.game.opponent is :inspector {
+    ui.text("You beat the Inspector in {app.game.number} questions.", style: strong)
+  }
+
   if columns >= 2 * chart_view.width + gap {
     side_by_side(panels, now)
   } else {

@@ -41,7 +41,10 @@ fn evidence(game: Interview, width: Size) -> List<List<Run>> {
 
   // His question may scroll away as he follows it up, so a hole's minutes are kept here.
   if game.stage is :asking(_, draft) and draft.hole is some(hole) {
-    lines.push(Run { text: "Missing: {clock(hole.from)} until {clock(hole.until)}", style: officer })
+    lines.push(Run {
+      text: "Missing: {clock(hole.from)} until {clock(hole.until)}",
+      style: officer,
+    })
   }
 
   lines.flat_map(line => tui.wrap([line], width))
@@ -90,7 +93,10 @@ fn clock_or_blank(minute: Minute?) -> Text { minute.map(clock) else "____" }
 
 // Neither end of a stay in a hole is shown until it has been given.
 fn times_so_far(draft: Draft) -> Text {
-  if draft.hole is none { return if draft.span is some(span) { when(span) } else { "at ____" } }
+  if draft.hole is none {
+    return if draft.span is some(span) { when(span) } else { "at ____" }
+  }
+
   "from {clock_or_blank(draft.came())} until {clock_or_blank(draft.left())}"
 }
 

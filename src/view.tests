@@ -6,6 +6,7 @@ import ./inspector { five_stays, opening_answers }
 import ./liar { Liar }
 import ./plodder
 import ./story
+import ./paging { Page }
 
 const ctrl_n = "\x0e"
 const ctrl_q = "\x11"
@@ -716,4 +717,46 @@ test "the Inspector's objections cost nothing, and he gives no warning of a clas
     "He'll write: I was at Culver from 11:10pm until 12:00am, with Ann. New to him: Ann."
   )
   expect desk.press("\r").contains("At question 2 you told me:")
+}
+
+// Keeps to the story so far until the Inspector lets you go, and skips the replay.
+fn Desk.beat_inspector(edit self) -> Text {
+  while @app.game.stage is :asking(_, _) {
+    @app.typed = plodder.reply(@app.game)
+    @app.submit(Page { top: 0, end: 0, is_last: true })
+  }
+
+  @press(" ")
+}
+
+test "the ending says that you beat the Inspector, and in how many questions" {
+  var desk = Desk.inspected(opening_answers + five_stays)
+  expect desk.beat_inspector().contains("You beat the Inspector in 17 questions.")
+  expect desk.title().contains("Inspector") and not Desk.survived().press("").contains("Inspector")
+  _ = desk.press(ctrl_r)
+  expect desk.title().ends_with("Question 1, 3 holes left")
+}
+
+test "however many stays you gave the Inspector, the ending scrolls to each" {
+  set_time_limit(120s)
+  (answers, stays) = each((opening_answers + five_stays, 8), (List<Text>(), 238))
+  var desk = Desk.inspected(answers, each((80, 24), (60, 24)))
+  _ = desk.beat_inspector()
+  var screens: List<Text> = [desk.press("\x1b[H")]
+  while screens.size == 1 or screens[screens.size - 1] != screens[screens.size - 2] {
+    screens.push(desk.press(down.repeat(2)))
+  }
+
+  // Where the two nights are side by side, the one that you told is on the left.
+  told = screens.map(
+    screen => text_pane(screen, if screen.contains("told   ") { 80 } else { 60 }).replace("┃", "")
+  )
+  for entry in desk.app.game.book.entries {
+    if not (entry.source is :answer(question) and question <= stays) { continue }
+    parts = cast.names_in([entry]).map(name => "{name}({entry.fact.span.digits()})")
+    expect told.any(
+      text => parts.all(part => text.contains(part))
+        and text.contains(squeezed(entry.setting else ""))
+    )
+  }
 }
