@@ -101,16 +101,18 @@ fn Draft.take_place(edit self, said: Phrase) {
   if said.harbor is some(harbor) { @place = :harbor(harbor) }
 }
 
+// He drops no time that the answer gave, and changes none.
+spec fn keeps_times(kept: Span?, said: Phrase) -> Bool {
+  (if said.from is some(from) { kept?.from == from })
+    and (if said.until is some(until) { kept?.until == until })
+    and (if said.at is some(at) { kept is some(span) and span.covers(at) })
+    and if said.duration is some(minutes) {
+      kept is some(span) and span.until - span.from == minutes
+    }
+}
+
 fn Draft.take_times(edit self, said: Phrase, blank: Blank) {
-  // He drops no time that the answer gave, and changes none.
-  claim if succeeds {
-    (if said.from is some(from) { @span?.from == from })
-      and (if said.until is some(until) { @span?.until == until })
-      and (if said.at is some(at) { @span is some(span) and span.covers(at) })
-      and if said.duration is some(minutes) {
-        @span is some(span) and span.until - span.from == minutes
-      }
-  }
+  claim if succeeds { keeps_times(@span, said) }
 
   // A bare time says when a stay ended, if that's what he asked, and otherwise when it was.
   is_bare_end = blank is :end and said.from is none and said.until is none and said.duration is none
@@ -148,6 +150,8 @@ fn Draft.take_times(edit self, said: Phrase, blank: Blank) {
 // In a hole he assumes neither end of a stay, and keeps the one that he has until he gets the
 // other.
 fn Draft.take_times_in_hole(edit self, said: Phrase, blank: Blank) {
+  claim if succeeds { keeps_times(@span, said) }
+
   var times = copy said
   if said.from is none and said.until is none and said.duration is none {
     if said.at is none { return }
@@ -220,6 +224,26 @@ fn Draft.check_length(self) {
 
 // Returns the draft with this answer in it. `known` has the names that he has heard.
 pub fn Draft.with_answer(self, text: Str, known: [Text]) -> Draft {
+  // No answer changes what he'll stand for.
+  claim if succeeds {
+    result.hole == @hole and result.longest_stay == @longest_stay and result.wants == @wants
+  }
+
+  claim if succeeds
+      and @longest_stay is some(longest)
+      and result.span is some(span)
+      and result.place != :sea {
+    span.until - span.from <= longest
+  }
+
+  claim if succeeds and @hole is some(hole) and result.span is some(span) {
+    hole.from <= span.from and span.until <= hole.until
+  }
+
+  claim if succeeds and @hole is not none and not result.company.names.is_empty() {
+    any name in result.company.names { not known.has(name) }
+  }
+
   blank = @next_blank() else panic("a finished draft was given an answer")
   var answered = copy self
   answered.take_answer(text, blank, known) catch e {

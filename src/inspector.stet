@@ -1,8 +1,8 @@
 // What the Inspector asks, and in what order.
 import random { Rng }
 import ./draft { Draft, Question }
-import ./holes { Hole }
-import ./notebook { Entry }
+import ./holes { Hole, has_no_hole }
+import ./notebook { Entry, can_all_be_true }
 import ./questions { Angle }
 import ./recall { questions_in_sight }
 import ./smuggling { RealNight }
@@ -70,6 +70,9 @@ pub fn Plan.ask(
   entries: [Entry],
   edit rng: Rng,
 ) -> Question? {
+  claim if result is none and can_all_be_true(entries) { has_no_hole(entries) }
+  claim if result is some(question) { question.draft.longest_stay == 60 }
+
   var question = try @choose(number, real, entries, edit rng)
   question.draft.longest_stay = longest_stay
   question

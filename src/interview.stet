@@ -2,6 +2,7 @@
 import random { Rng }
 import ./cast
 import ./draft { Draft, Question }
+import ./holes { has_no_hole }
 import ./inspector { Plan }
 import ./nights { can_both_be_true, is_fair_reason }
 import ./notebook { Clash, Entry, Notebook, can_all_be_true, is_first_clash, places_witnesses }
@@ -47,6 +48,8 @@ pub type Interview {
   claim if @stage is :accused(clash) {
     is_fair_reason(clash.reason, clash.earlier.fact, clash.later.fact)
   }
+  // The Inspector lets nobody go whose night has a hole.
+  claim if @opponent is :inspector and @stage is :cleared { has_no_hole(@book.entries) }
 
 fn next_question(
   opponent: Opponent,
