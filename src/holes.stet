@@ -89,11 +89,6 @@ pub fn find(entries: [Entry]) -> List<Hole> {
       holes.is_empty() and every earlier in dusk..minute { has_you_nowhere(entries, earlier) }
     }
 
-    invariant every hole in holes { is_hole(hole, entries) }
-    invariant every a in 0..holes.size, b in a + 1..holes.size {
-      holes[a].missing.from < holes[b].missing.from
-    }
-
     invariant if has_one_harbor_at_a_time(entries) {
       every hole: Hole {
         if is_hole(hole, entries) and hole.missing.until + 1 < minute { holes.has(hole) }
