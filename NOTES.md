@@ -84,24 +84,20 @@ The officer's rules hold for him too, unless they're changed here.
 
 - A night has the same sightings and oath for both. The same night and answers always give the same
   interview.
-- Spare minutes run from your last minute ashore to your next, less the row between those harbors.
-  More than 20 is a hole. His sightings of you count as well as your answers.
-- He asks for the alibi and about the two sightings, then about each hole, then once about each stay
-  that you gave for those, and ends with the officer's last question.
-- He takes the hole with most spare minutes, or the earliest of equals. He names its first and last
-  missing minutes but neither harbor, and those minutes stay under his sightings until it's answered.
-- For a hole, he objects to the sea, to a stay that isn't wholly within the minutes that he named, and
-  to company with nobody new to him. His witnesses and your mate aren't new. He objects as soon as an
-  answer breaks one of these, and doesn't wait for the rest of the stay.
+- He names a hole's first and last missing minutes but neither harbor, and those minutes stay under
+  his sightings until it's answered.
+- For a hole, he objects as soon as an answer breaks one of his rules, and doesn't wait for the rest
+  of the stay. His witnesses and your mate aren't new to him.
 - He assumes neither when you came nor when you left. A bare time answers the one that he has just
   asked for. If he asked for neither, as with "Brackby at 11:30", he still asks for both, and the
   times that you then give stand. "At 11:30 until 12" and "at 11:30 for an hour" give both.
 - A length of time runs from when you came, or back from when you left if that's all he has.
-- At any question, he objects to a stay of more than 60 minutes from start to end, even a companion's.
-  Time at sea isn't a stay. The limit is on each statement, so two stays in one harbor may adjoin.
+- His limit of 60 minutes runs from start to end, and holds for a companion's stay too. Time at sea
+  isn't a stay. The limit is on each statement, so two stays in one harbor may adjoin.
 - The order and the kinds of his returning questions vary between nights. He never picks a stay that
   you gave in the two questions just before.
 - He asks when you were with someone only if the notebook has you together in just the stay that he's
   going back over. Otherwise an answer about another stay would do.
-- The title line always names him, and gives up the game's name if it needs the room.
-- His ending joins stays in one harbor as the officer's does, so each shows in its companions' times.
+- The title line always names him, and drops the game's name and then the night to make room.
+- His ending joins stays in one harbor as the officer's does. Each shows there by its companions and
+  their times, or by its made-up place.

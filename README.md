@@ -6,8 +6,9 @@ against his sightings and the rowing times, and comes back to answers that have 
 Survive his 14 questions, and your night is drawn on the chart beside the real one.
 
     stet build -o tmp/alibi
-    tmp/alibi        # a new night
-    tmp/alibi 7      # night 7 again
+    tmp/alibi                # a new night
+    tmp/alibi 7              # night 7 again
+    tmp/alibi --inspector 7  # the same night, against a harder opponent
 
 It looks best in a window of at least 80 by 24. In a narrow one, Tab shows the chart, and in one
 that's too small for his question, he waits for you to enlarge it.
@@ -40,12 +41,40 @@ puts you at Culver. The preview shows it, so read that before you press Enter.
 An accusation or an ending stays until you press Ctrl-N for a new night, Ctrl-R to retry this one, or
 Ctrl-Q to quit. On the ending, the arrows scroll your story, and Space skips or repeats the replay.
 
+## The Inspector
+He wants the whole night. Start with `--inspector`, or press i on the briefing, which changes between
+him and the officer. Ctrl-R and Ctrl-N keep your choice.
+
+Count the minutes from your last one ashore to your next, less the row between those harbors. More
+than 20 of these spare minutes are a hole, and the title line says how many holes are left. His
+sightings of you count as well as your answers. After your alibi and the two sightings, he asks about
+the hole with most spare minutes, until there's none:
+
+    I have nothing for you from 11:01pm until 1:44am. Where did you put in?
+    › Brackby from 11:05 until 12:05 with Ann
+
+Give a harbor, when you came, when you left and who was with you, all at once or as he asks. The stay
+has to be within the minutes that he named, and with someone who's new to him. At any question, he
+objects to a stay of more than 60 minutes. He won't warn you if you've left too little time to row:
+that's a clash, and he arrests you.
+
+Then he goes back once over every stay, and ends with the officer's last question. Short stays mean
+more questions, and more names to keep straight. The ending says how many it took, so try for fewer.
+
 ## What's proved
 A story "could be true" if some night fits it in which nobody beats the rowing times.
 src/nights.stet defines that, apart from the officer's own reasoning.
 
 - He accuses you exactly when your new statement, your earlier ones and his evidence can't all be
-  true. So if you survive, your story could have happened.
+  true. So if you survive, your story could have happened. This goes for the Inspector too, so
+  a hole never gets you arrested.
+- If the Inspector lets you go, your night has no hole.
+- His search for holes finds every one and nothing else, and picks the one with most spare minutes,
+  or the earliest of equals. Putting that into a question and the title line is only tested.
+- Each of the Inspector's questions has the limit of 60 minutes, and no answer gets a longer stay past
+  it. Where a question names a hole, no answer gets times outside it past him, or a list of names that
+  he has all heard. That he takes the stays that he should is only tested, as is his refusing the sea
+  or no company, and his asking for both ends of a stay.
 - An accusation holds your new statement and one entry from his notebook. Those two can't both be
   true, though either could alone, and no earlier entry clashes with your statement. The notebook
   opens with his evidence and your oath, and has each witness in the harbor where he saw something.
@@ -80,7 +109,9 @@ The proofs are about calls that return, and don't rule out a panic.
 - That a name means the same person when it's typed back in any form that he shows, alone or in a
   list in any order.
 - That no text which you type or paste leaves an accusation or an ending.
-- That he asks all 14 questions before he lets you go.
+- That the officer asks all 14 questions before he lets you go.
+- That the Inspector asks his questions in order, goes back once over each stay, and runs out of
+  questions in the end, even after hundreds of stays that take no time. The ending scrolls to each.
 - That every night can be survived, and every question has a safe answer, with room to give it at
-  80 by 24.
+  80 by 24, against either of them.
 - That the drawn night could have happened, and agrees with where you said you were and with whom.

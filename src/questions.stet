@@ -1,4 +1,4 @@
-// What the officer asks, and in what order.
+// What the officer asks, and in what order. The Inspector borrows some of these questions.
 import random { Rng }
 import ./draft { Blank, Draft, Question }
 import ./notebook { Entry }
