@@ -50,6 +50,10 @@ pub type Interview {
   }
   // The Inspector lets nobody go whose night has a hole.
   claim if @opponent is :inspector and @stage is :cleared { has_no_hole(@book.entries) }
+  // His limit on a stay holds at every question, even after you start an answer over.
+  claim if @opponent is :inspector and @stage is :asking(asked, current) {
+    asked.draft.longest_stay == 60 and current.longest_stay == 60
+  }
 
 fn next_question(
   opponent: Opponent,
