@@ -1,7 +1,17 @@
 # Notes
 
 ## Open questions
-There are none.
+Changing your story clashes with an older rule in three cases. Is each settled as you'd like?
+
+1. The new statement may clash with a second entry too, as it often does once he has gone back over
+   the struck answer. Taking it would break rule 3. So Ctrl-X strikes out the one answer, and he
+   arrests you again over the next entry, with no offer.
+2. The new statement may be so long at sea that the Inspector could be left with a hole that no stay
+   can fill, which would break rules 6 and 9. Then he doesn't offer Ctrl-X, and says why. It takes at
+   least 20 minutes at sea, both ends counted.
+3. A late change can open a hole after the Inspector has been over every old stay. He can't then both
+   go back over the new stays and wait until they've scrolled away. He goes back over them anyway,
+   oldest first.
 
 ## Rules that must always hold
 1. I'm accused only when my statements and his evidence can't all be true.
@@ -17,8 +27,10 @@ There are none.
 8. An accusation or an ending stays on screen, whatever text I type, until I choose to leave it.
 9. If the Inspector lets me go, my night has no hole. A hole is never grounds for arrest.
 10. Whatever I've told the Inspector, he runs out of questions in the end.
+11. A struck answer is never used against me.
+12. I strike out one answer at most in an interview, and never his evidence, my oath or my alibi.
 
-Rules 1 to 8 hold for both the officer and the Inspector.
+All but rules 9 and 10 hold for both the officer and the Inspector.
 
 ## Other rules
 - The night runs from 9pm until 5am. A stay includes its first and last minutes.
@@ -61,8 +73,14 @@ Rules 1 to 8 hold for both the officer and the Inspector.
 - A length of time with an end and no start counts back from the end. Times that disagree are refused.
 - "But" only follows "nobody" or "alone". "I think" is let pass, and isn't taken for a hedge.
 - A yes-or-no question takes only a yes or a no. He objects to "no, I was at Dunlin".
-- The first clash ends the game. If several entries clash with your statement, he quotes the first in
-  his notebook, where his evidence comes before your answers.
+- A clash ends the game, unless you change your story. If several entries clash with your statement,
+  he quotes the first in his notebook, where his evidence comes before your answers.
+- Changing your story strikes out just the quoted answer. Any other stands as it was previewed, even
+  one that went back over the struck answer and has its people or its made-up place.
+- He takes your new statement as he quoted it, under the number of the question that you were caught
+  at. The line about the struck answer takes the place of his usual remark. After his last question,
+  you go straight to the ending.
+- What was said before the change stays in the conversation until it scrolls away.
 - An Enter that's typed ahead counts. The preview has to fit the window, but it may be gone before
   the terminal has drawn it.
 - A preview that doesn't fit is shown a page at a time. Down turns the page, Enter works only on the
@@ -95,7 +113,10 @@ The officer's rules hold for him too, unless they're changed here.
 - His limit of 60 minutes runs from start to end, and holds for a companion's stay too. Time at sea
   isn't a stay. The limit is on each statement, so two stays in one harbor may adjoin.
 - The order and the kinds of his returning questions vary between nights. He never picks a stay that
-  you gave in the two questions just before.
+  you gave in the two questions just before, unless a changed story has left him no other.
+- He asks about any hole that a struck answer leaves before he goes on, and if he had already asked his
+  last question, he ends with it again. He doesn't ask again about a sighting whose answer was struck.
+- He doesn't go back over an answer to a returning question, even one that changed your story.
 - He asks when you were with someone only if the notebook has you together in just the stay that he's
   going back over. Otherwise an answer about another stay would do.
 - The title line always names him, and drops the game's name and then the night to make room.
