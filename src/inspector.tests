@@ -1,4 +1,6 @@
+import codec
 import random
+import sha256
 import ./draft { Objection }
 import ./interview { Interview }
 import ./plodder
@@ -202,4 +204,18 @@ test "the same night and answers give the same interview, whatever was refused o
   }
 
   expect again.transcript == game.transcript and again.stage is :cleared
+}
+
+// The digest was taken before a story could be changed.
+test "the Inspector's interviews stay word for word as they were" {
+  var said = ""
+  for seed in 0..20 {
+    var game = with_holes_filled(seed)
+    plodder.play(edit game)
+    for line in game.transcript { said.add("{line.text}\n") }
+    for entry in game.book.entries { said.add("{sentence(entry)}\n") }
+  }
+
+  expect codec.hex(sha256.sha256(said))
+    == "75f969e9de88d1cb4e78cf25b26a1a5d2ba347ba93eb4173cadad0d86194e864"
 }
