@@ -20,6 +20,9 @@ pub type Plan {
 
 pub fn Plan.new() -> Plan { Plan {} }
 
+// Drops this question's stay from those that he has still to go back over.
+pub fn Plan.forget(edit self, question: Int) { @to_revisit.retain(other => other != question) }
+
 fn about_hole(hole: Hole) -> Question {
   missing = hole.missing
   prompt = "I have nothing for you from {clock(missing.from)} until {clock(missing.until)}. Where did you put in?"
@@ -30,7 +33,7 @@ fn about_hole(hole: Hole) -> Question {
 fn Plan.take_old_stay(edit self, number: Int, edit rng: Rng) -> Int {
   out_of_sight = @to_revisit.filter(question => question < number - questions_in_sight)
   chosen = rng.choice(out_of_sight) else panic("every stay is still in sight")
-  @to_revisit.retain(question => question != chosen)
+  @forget(chosen)
   chosen
 }
 

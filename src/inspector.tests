@@ -23,6 +23,23 @@ pub const five_stays: List<Text> = [
   "Dunlin from 2:20 until 2:50 with Eve",
 ]
 
+// After the opening, this leaves no time to row from the inn of question 2.
+pub const too_soon = "Culver from 11:10 until midnight with Ann"
+
+// After the opening, the second of these is too soon after both the inn and the first.
+pub const too_soon_twice: List<Text> = [
+  "Brackby from 11:05 until 11:10 with Ann",
+  "Culver from 11:15 until midnight with Dick",
+]
+
+// These fill every hole once `too_soon` has replaced the inn.
+pub const four_stays: List<Text> = [
+  "Dunlin from 12:25 until 1:20 with Dick",
+  "Fulmar from 9:05 until 10:05 with Bess",
+  "Dunlin from 3:15 until 4:10 with Cole",
+  "Dunlin from 2:20 until 2:50 with Eve",
+]
+
 fn after_opening(answers: [Text] = []) -> Interview {
   var game = Interview.new(7, :inspector)
   for answer in opening_answers + answers { game.answer(answer) }
@@ -218,4 +235,28 @@ test "the Inspector's interviews stay word for word as they were" {
 
   expect codec.hex(sha256.sha256(said))
     == "75f969e9de88d1cb4e78cf25b26a1a5d2ba347ba93eb4173cadad0d86194e864"
+}
+
+test "he goes back over the stay that changed your story, and not the one that he struck out" {
+  var game = after_opening([too_soon]), revisited = List<Int>()
+  game.change_story()
+  expect game.number == 5 and asked(game) == hole_prompt("12:01am", "1:44am")
+  for answer in four_stays { game.answer(answer) }
+  for number in 9..=15 {
+    expect game.number == number and not asked(game).contains("the inn")
+    revisited.append(stays_asked_about(game, 8))
+    plodder.play(edit game, stop_at: number + 1)
+  }
+
+  expect revisited.sorted() == [1, 3, 4, 5, 6, 7, 8]
+  plodder.play(edit game)
+  expect game.stage is :cleared and game.number == 16
+}
+
+test "a statement that clashes with a second answer too is still grounds for arrest" {
+  var game = after_opening(too_soon_twice)
+  expect game.strikable() == 2
+  game.change_story()
+  expect game.stage is :accused(clash) and clash.earlier.source == :answer(4)
+  expect game.strikable() is none and game.number == 5
 }

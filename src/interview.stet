@@ -29,6 +29,8 @@ pub type Speaker = officer | player | narrator
 // Something that was said during the question with this number.
 pub data Line { question: Int, speaker: Speaker, text: Text }
 
+const alibi_question = 1
+
 // `number` is the current question's, from 1.
 pub type Interview {
   pub readonly opponent: Opponent,
@@ -37,7 +39,8 @@ pub type Interview {
   pub readonly stage: Stage,
   pub readonly number: Int,
   pub readonly transcript: List<Line>,
-  plan: Plan,  // Only the Inspector uses this.
+  pub readonly struck: Int? = none,  // The question whose answer he has struck out.
+  plan: Plan,                        // Only the Inspector uses this.
   rng: Rng,
 }
   // Nobody is accused over a story that could be true, or over something that isn't in the book.
@@ -180,4 +183,22 @@ pub fn Interview.start_over(edit self) {
   @stage = :asking(question, question.draft)
   @say(:narrator, "You ask to start that again.")
   @say(:officer, question.prompt)
+}
+
+// Returns the question whose answer he would strike out, if you may change your story now.
+pub fn Interview.strikable(self) -> Int? {
+  :accused(clash) = @stage else return none
+  :answer(question) = clash.earlier.source else return none
+  if @struck is none and question != alibi_question { question } else { none }
+}
+
+// Strikes out the answer that he has quoted, if that's allowed, and judges your new statement
+// again. It may still clash with another entry.
+pub fn Interview.change_story(edit self) {
+  (some(question), :accused(clash)) = (@strikable(), copy @stage) else return
+  @say(:narrator, "He strikes out your answer to question {question}.")
+  @struck = question
+  @plan.forget(question)
+  @book.strike_out(question)
+  if @book.write(clash.later) is some(next) { @stage = :accused(next) } else { @move_on() }
 }

@@ -4,6 +4,7 @@ import ./chart { Harbor }
 import ./draft { Objection }
 import ./facts { Company, Fact }
 import ./holes
+import ./inspector
 import ./liar { Liar }
 import ./plodder
 import ./questions { agenda }
@@ -351,4 +352,23 @@ test "the officer's interviews stay word for word as they were" {
 
   expect codec.hex(sha256.sha256(said))
     == "a051e633235f4c8b0ef12124e366e37c380fa22562f553f25f872e4723f68a5c"
+}
+
+test "a changed story loses the quoted answer, gains the new one, and goes on" {
+  var game = Interview.new(7)
+  for answer in inspector.opening_answers[..2] { game.answer(answer) }
+  game.answer("Culver from 11:10 until 1 with only Ann")
+  :accused(clash) = copy game.stage else panic("there was time to row")
+  expect game.strikable() == 2 and clash.earlier.source == :answer(2)
+  kept = game.book.entries.filter(entry => entry != clash.earlier)
+  said = game.transcript.size
+  game.change_story()
+  expect game.book.entries == kept + [clash.later] and game.number == 4 and game.struck == 2
+  expect game.transcript[said].text == "He strikes out your answer to question 2."
+  expect game.transcript[said + 1].text.contains("saw you at Dunlin")
+
+  game.answer("the chapel until 3:10 alone")
+  plodder.play(edit game)
+  expect game.stage is :cleared and game.number == 14
+  expect not game.transcript[said..].any(line => line.text.contains("the inn"))
 }

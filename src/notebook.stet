@@ -81,6 +81,11 @@ pub fn Notebook.write(edit self, entry: Entry) -> Clash? {
   none
 }
 
+// Removes your answer to this question, as if it had never been given.
+pub fn Notebook.strike_out(edit self, question: Int) {
+  @entries.retain(entry => entry.source != :answer(question))
+}
+
 // Any one entry could be true by itself, so both halves of a clash are needed.
 pub proof fn no_entry_is_impossible_alone(entry: Entry) {
   claim can_all_be_true([entry])
