@@ -29,10 +29,11 @@ fn about_hole(hole: Hole) -> Question {
   Question { prompt, draft: Draft.in_hole(missing) }
 }
 
-// The opening gives him three stays, so there's always one that has scrolled away.
+// He takes a stay that has scrolled away. A changed story may leave none, and then he takes the
+// oldest.
 fn Plan.take_old_stay(edit self, number: Int, edit rng: Rng) -> Int {
   out_of_sight = @to_revisit.filter(question => question < number - questions_in_sight)
-  chosen = rng.choice(out_of_sight) else panic("every stay is still in sight")
+  chosen = rng.choice(out_of_sight) else @to_revisit[0]
   @forget(chosen)
   chosen
 }
@@ -51,6 +52,7 @@ fn Plan.choose(
 
   if holes.widest(entries) is some(hole) {
     @to_revisit.push(number)
+    @has_asked_last = false  // Changing your story at his last question can open a hole.
     return about_hole(hole)
   }
 

@@ -260,3 +260,25 @@ test "a statement that clashes with a second answer too is still grounds for arr
   expect game.stage is :accused(clash) and clash.earlier.source == :answer(4)
   expect game.strikable() is none and game.number == 5
 }
+
+test "a change at his last question opens a hole, which he fills and goes back over before he ends" {
+  var game = after_opening(five_stays)
+  plodder.play(edit game, stop_at: 17)
+  last_question = asked(game)
+  game.answer("Culver from 1:20 until 1:45 with Tom")
+  expect game.strikable() == 5
+  game.change_story()
+
+  // He has been back over the struck stay, and what you said then of 12:30 still stands.
+  expect game.number == 18 and asked(game) == hole_prompt("12:31am", "1:19am")
+  game.answer("Culver from 12:35 until 12:40 with Gil")
+  game.answer("Culver from 12:50 until 1 with Fay")
+  for stay in [18, 19] {
+    expect game.number == stay + 2 and stays_asked_about(game, 19) == [stay]
+    plodder.play(edit game, stop_at: game.number + 1)
+  }
+
+  expect asked(game) == last_question
+  plodder.play(edit game)
+  expect game.stage is :cleared and game.number == 22
+}
