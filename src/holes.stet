@@ -1,5 +1,6 @@
 // The stretches of your night that the notebook doesn't account for.
 import ./chart { Harbor, rowing_minutes }
+import ./facts { Company, Fact, conflict }
 import ./nights { Night, is_at, is_possible, is_true }
 import ./notebook { Entry, can_all_be_true }
 import ./times { Minute, Span, dawn, dusk }
@@ -124,4 +125,54 @@ pub fn widest(entries: [Entry]) -> Hole? {
   }
 
   find(entries).min_by(hole => -hole.spare_minutes)
+}
+
+// One minute ashore, which is the least that can go towards filling a hole.
+data Call { harbor: Harbor, minute: Minute }
+
+fn Call.fact(self) -> Fact {
+  Fact { span: Span.at(@minute), whereabouts: :ashore(@harbor, Company {}) }
+}
+
+fn Call.spare_minutes_to(self, next: Call) -> Int {
+  next.minute - @minute - rowing_minutes(@harbor, next.harbor)
+}
+
+// Returns the calls that clash with no entry, in order of time, from the minute before the hole to
+// the minute after it.
+fn open_calls(hole: Hole, entries: [Entry]) -> List<Call> {
+  var calls = List<Call>()
+  for minute in hole.missing.from - 1..=hole.missing.until + 1 {
+    calls.append(Harbor.all.map(harbor => Call { harbor, minute }))
+  }
+
+  calls.filter(call => entries.all(entry => conflict(entry.fact, call.fact()) is none))
+}
+
+// Returns whether this statement has you so long at sea that stays on each side of it could leave
+// a hole in which every stay would clash.
+pub fn could_block_a_hole(statement: Entry, others: [Entry]) -> Bool {
+  if statement.fact.whereabouts is not :at_sea { return false }
+  sea = statement.fact.span
+  hole = find(others).first_where(each => each.missing.contains(sea)) else return false
+  calls = open_calls(hole, others + [statement])
+
+  // You can stay on in a harbor until its last call before the sea, or come at its first after it.
+  lasts = Harbor.all.filter_map(
+    harbor => calls.filter(call => call.harbor == harbor and call.minute < sea.from).last()
+  )
+  firsts = Harbor.all.filter_map(
+    harbor => calls.filter(call => call.harbor == harbor and call.minute > sea.until).first()
+  )
+  lasts.any(left => firsts.any(back => is_blocked(left, back, calls)))
+}
+
+// Returns whether there's a hole between two calls, and none of `calls` fits into it.
+fn is_blocked(left: Call, back: Call, calls: [Call]) -> Bool {
+  left.spare_minutes_to(back) > most_spare_minutes
+    and not calls.any(
+      call => left.minute < call.minute < back.minute
+        and left.spare_minutes_to(call) >= 0
+        and call.spare_minutes_to(back) >= 0
+    )
 }

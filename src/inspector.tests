@@ -255,10 +255,10 @@ test "he goes back over the stay that changed your story, and not the one that h
 
 test "a statement that clashes with a second answer too is still grounds for arrest" {
   var game = after_opening(too_soon_twice)
-  expect game.strikable() == 2
+  expect game.offer() == :strike(2)
   game.change_story()
   expect game.stage is :accused(clash) and clash.earlier.source == :answer(4)
-  expect game.strikable() is none and game.number == 5
+  expect game.offer() is :nothing and game.number == 5
 }
 
 test "a change at his last question opens a hole, which he fills and goes back over before he ends" {
@@ -266,7 +266,7 @@ test "a change at his last question opens a hole, which he fills and goes back o
   plodder.play(edit game, stop_at: 17)
   last_question = asked(game)
   game.answer("Culver from 1:20 until 1:45 with Tom")
-  expect game.strikable() == 5
+  expect game.offer() == :strike(5)
   game.change_story()
 
   // He has been back over the struck stay, and what you said then of 12:30 still stands.
@@ -281,4 +281,48 @@ test "a change at his last question opens a hole, which he fills and goes back o
   expect asked(game) == last_question
   plodder.play(edit game)
   expect game.stage is :cleared and game.number == 22
+}
+
+// Plays on until he asks where you were during a stay in a hole, in a way that lets you say that
+// you were at sea. Returns that stay too.
+pub fn asked_where_again(seed: Int) -> (Interview, Entry)? {
+  var game = with_holes_filled(seed)
+  stays = game.number - 1
+  while copy game.stage is :asking(_, draft) {
+    if draft.allows_sea and stays_asked_about(game, stays) is [stay] and stay > 3 {
+      told = try game.book.entries.first_where(entry => entry.source == :answer(stay))
+      return (copy game, copy told)
+    }
+
+    plodder.play(edit game, stop_at: game.number + 1)
+  }
+
+  none
+}
+
+// The plodder closes in on the sea from both sides, so he'd find a hole that can't be filled.
+test "he takes time at sea in place of a stay only if every hole can still be filled" {
+  set_time_limit(120s)
+  var taken = 0, refused = 0
+  for seed in 0..40 {
+    (asked_again, told) = asked_where_again(seed) else continue
+    for times in ["", wording.when(told.fact.span)] {
+      var game = copy asked_again
+      game.answer("at sea {times}")
+      before = copy game
+      game.change_story()
+      if before.offer() is :too_long_at_sea {
+        expect times != "" and told.fact.span.until - told.fact.span.from >= 19
+        expect game.stage == before.stage and game.book.entries == before.book.entries
+        refused += 1
+      } else {
+        plodder.play(edit game)
+        expect game.stage is :cleared and holes.find(game.book.entries) == []
+        expect game.book.entries.any(entry => entry.fact.whereabouts is :at_sea)
+        taken += 1
+      }
+    }
+  }
+
+  expect taken > 20 and refused > 3
 }

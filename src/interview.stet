@@ -185,17 +185,29 @@ pub fn Interview.start_over(edit self) {
   @say(:officer, question.prompt)
 }
 
-// Returns the question whose answer he would strike out, if you may change your story now.
-pub fn Interview.strikable(self) -> Int? {
-  :accused(clash) = @stage else return none
-  :answer(question) = clash.earlier.source else return none
-  if @struck is none and question != alibi_question { question } else { none }
+// Whether you may change your story.
+pub type Offer =
+  | strike(Int)      // He would strike out your answer to this question.
+  | too_long_at_sea  // The Inspector could be left with a hole that has no safe answer.
+  | nothing
+
+pub fn Interview.offer(self) -> Offer {
+  :accused(clash) = @stage else return :nothing
+  :answer(question) = clash.earlier.source else return :nothing
+  if @struck is not none or question == alibi_question { return :nothing }
+
+  others = @book.entries.filter(entry => entry.source != :answer(question))
+  if @opponent is :inspector and holes.could_block_a_hole(clash.later, others) {
+    return :too_long_at_sea
+  }
+
+  :strike(question)
 }
 
 // Strikes out the answer that he has quoted, if that's allowed, and judges your new statement
 // again. It may still clash with another entry.
 pub fn Interview.change_story(edit self) {
-  (some(question), :accused(clash)) = (@strikable(), copy @stage) else return
+  (:strike(question), :accused(clash)) = (@offer(), copy @stage) else return
   @say(:narrator, "He strikes out your answer to question {question}.")
   @struck = question
   @plan.forget(question)

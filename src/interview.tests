@@ -359,7 +359,7 @@ test "a changed story loses the quoted answer, gains the new one, and goes on" {
   for answer in inspector.opening_answers[..2] { game.answer(answer) }
   game.answer("Culver from 11:10 until 1 with only Ann")
   :accused(clash) = copy game.stage else panic("there was time to row")
-  expect game.strikable() == 2 and clash.earlier.source == :answer(2)
+  expect game.offer() == :strike(2) and clash.earlier.source == :answer(2)
   kept = game.book.entries.filter(entry => entry != clash.earlier)
   said = game.transcript.size
   game.change_story()

@@ -3,9 +3,10 @@
 import ./cast
 import ./chart { Harbor }
 import ./draft { Draft }
+import ./facts { Company, Fact, conflict }
 import ./interview { Interview }
 import ./notebook { Entry }
-import ./times { Span, clock }
+import ./times { Minute, Span, clock }
 import ./wording { listed }
 
 // Returns a name that no other question gets. It counts in letters, since a name can't hold a
@@ -24,19 +25,22 @@ fn harbor_at(game: Interview, minute: Int) -> Harbor? {
   stays_at(game, minute).first()?.fact.harbor()
 }
 
-// Stays on for a minute where he was, or comes a minute early to where he went if the oath forbids
-// that.
+// Stays on for a minute where he was, or comes a minute early to where he went if the notebook
+// forbids that, or else gets as near to an end of the hole as he can.
 fn stay_in(hole: Span, game: Interview) -> Text {
-  landing = game.real.landing
-  is_forsworn = harbor_at(game, hole.from - 1) == landing.harbor and landing.span.covers(hole.from)
-  (minute, beside) = if is_forsworn {
-    (hole.until, hole.until + 1)
-  } else {
-    (hole.from, hole.from - 1)
+  for offset in 0..=hole.until - hole.from {
+    for minute in [hole.from + offset, hole.until - offset] {
+      harbor = Harbor.all.first_where(each => is_open(each, minute, game)) else continue
+      return "{harbor.title} from {clock(minute)} for 0 minutes with {stranger(game.number)}"
+    }
   }
 
-  harbor = harbor_at(game, beside) else panic("a hole doesn't end ashore")
-  "{harbor.title} from {clock(minute)} for 0 minutes with {stranger(game.number)}"
+  panic("question {game.number} has no safe answer")
+}
+
+fn is_open(harbor: Harbor, minute: Minute, game: Interview) -> Bool {
+  call = Fact { span: Span.at(minute), whereabouts: :ashore(harbor, Company {}) }
+  game.book.entries.all(entry => conflict(entry.fact, call) is none)
 }
 
 fn time_together(draft: Draft, game: Interview) -> Text {
