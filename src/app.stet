@@ -55,6 +55,11 @@ pub fn App.start_over(edit self) {
   @listen()
 }
 
+pub fn App.change_story(edit self) {
+  @game.change_story()
+  @listen()
+}
+
 // Clears the answer away, and the chart too if it would hide what he says next.
 fn App.listen(edit self) {
   (@typed, @refused, @bookmark, @prefers_chart) = ("", none, Bookmark.new(), false)

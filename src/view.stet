@@ -162,15 +162,27 @@ fn questioning(edit app: App, current: Draft, columns: Size, rows: Size) {
 
 fn accusation(edit app: App, clash: Clash, columns: Size) {
   title_bar(app, "Caught at question {progress(app.game)}", columns)
-  beside_chart(edit app.prefers_chart, columns, () => ui.scroll("accusation", () => {
-    ui.text("\nHe puts down his pen.")
+  offer = app.game.offer()
+
+  // The narrator has the last word only if a change of story led straight to this second arrest.
+  // It scrolls under its own name, so that it starts from its top.
+  last = copy app.game.transcript[app.game.transcript.size - 1]
+  is_again = last.speaker is :narrator
+  name = if is_again { "second accusation" } else { "accusation" }
+  beside_chart(edit app.prefers_chart, columns, () => ui.scroll(name, () => {
+    ui.text(if is_again { "\n{last.text} It isn't enough." } else { "\nHe puts down his pen." })
     ui.text("\n{attribution(clash.earlier)}", style: officer)
     ui.text("“{sentence(clash.earlier)}”", style: player)
     ui.text("\nAnd now you tell me:", style: officer)
     ui.text("“{sentence(clash.later)}”", style: player)
     ui.text("\n{explanation(clash)}", style: officer)
     ui.text("\nYou're under arrest. So is the cheese.", style: alarm)
+    if offer is :too_long_at_sea { ui.text("He won't trade that stay for so long at sea.") }
   }))
+
+  if offer is :strike(_) and ui.is_pressed(:char('x'), mods: :ctrl, help: "change my story") {
+    app.change_story()
+  }
 
   closing_keys(edit app)
 }

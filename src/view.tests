@@ -2,7 +2,7 @@
 import random
 import ./cast
 import ./chart { Harbor, rowing_minutes }
-import ./inspector { five_stays, opening_answers }
+import ./inspector { five_stays, four_stays, opening_answers, too_soon, too_soon_twice }
 import ./liar { Liar }
 import ./plodder
 import ./story
@@ -11,6 +11,7 @@ import ./paging { Page }
 const ctrl_n = "\x0e"
 const ctrl_q = "\x11"
 const ctrl_r = "\x12"
+const ctrl_x = "\x18"
 
 type Desk { app: App, session: ui.Session }
 
@@ -759,4 +760,109 @@ test "however many stays you gave the Inspector, the ending scrolls to each" {
         and text.contains(squeezed(entry.setting else ""))
     )
   }
+}
+
+const offer_help = "ctrl+x change my story"
+
+// Returns whether the text is on an 80-column screen, to the left of the chart and any scroll bar.
+fn says(screen: Str, text: Str) -> Bool {
+  text_pane(screen, 80).replace("┃", "").contains(squeezed(text))
+}
+
+// Checks that you're under arrest over this quotation, and can't change your story.
+fn Desk.expect_no_offer(edit self, quoted: Str) {
+  screen = @press("")
+  expect says(screen, quoted) and says(screen, "You're under arrest.")
+  expect not screen.contains("ctrl+x") and @press(ctrl_x) == screen
+}
+
+test "Ctrl-X strikes out the quoted answer, and the interview goes on" {
+  var desk = Desk.inspected(opening_answers + [too_soon])
+  accusation = desk.press("")
+  expect says(accusation, "At question 2 you told me:") and accusation.contains(offer_help)
+  expect desk.press("x marks the spot\r{pasted(ctrl_x)}") == accusation
+  screen = desk.press(ctrl_x)
+  expect says(screen, "He strikes out your answer to question 2.")
+  expect says(screen, "I have nothing for you from 12:01am until 1:44am.")
+  expect desk.title().ends_with("Question 5, 4 holes left") and desk.app.typed == ""
+}
+
+test "you can change your story only once, until Ctrl-R or Ctrl-N" {
+  var desk = Desk.inspected(opening_answers + [too_soon])
+  (accusation, changed) = (desk.press(""), desk.press(ctrl_x))
+  _ = desk.press("Fulmar from 12:10 until 12:30 with Dick\r")
+  desk.expect_no_offer("At question 4 you told me:")
+
+  if each(ctrl_r, ctrl_n) == ctrl_n {
+    _ = desk.press(ctrl_n)
+    expect desk.app.is_briefing and desk.app.game.struck is none
+  } else {
+    _ = desk.press(ctrl_r)
+    for answer in opening_answers + [too_soon] { _ = desk.press("{answer}\r") }
+    expect desk.press("") == accusation and desk.press(ctrl_x) == changed
+  }
+}
+
+test "you can't strike out your oath, a sighting, a witness or your alibi" {
+  Desk.inspected(["Eelmouth until 2 with Tom"]).expect_no_offer("You swore this morning:")
+  for (answer, quoted) in [
+    ("Culver from 12:30 until 1:30 with Ann and Silas", "saw Silas at Eelmouth"),
+    ("Ashwick from 11:05 until 11:10 with Ann", "saw you at Brackby"),
+    ("Ashwick from 12:30 until 1:30 with Ann", "At question 1 you told me:"),
+  ] {
+    Desk.inspected(opening_answers + [answer]).expect_no_offer(quoted)
+  }
+
+  var desk = Desk.new()
+  _ = desk.press("\rCulver for 0 minutes with the sexton\r")
+  desk.expect_no_offer("The sexton was at Ashwick")
+}
+
+test "a name that was only in the struck answer is new to him again" {
+  var answers = opening_answers + [too_soon]
+  answers[1] = "the inn until 11 with Silas and Meg"
+  var desk = Desk.inspected(answers)
+  _ = desk.press(ctrl_x)
+  expect preview_on(desk.press("Dunlin from 12:25 until 1:20 with Meg"))
+    .contains(squeezed("New to him: Meg"))
+  expect desk.press("\r").contains("Question 6,") and desk.last_companions() == ["Meg"]
+}
+
+test "the officer lets you change your story too" {
+  var desk = Desk.after(opening_answers[..2] + ["Culver from 11:10 until 1 with only Ann"])
+  expect says(desk.press(""), "At question 2 you told me:") and desk.press("").contains(offer_help)
+  screen = desk.press(ctrl_x)
+  expect screen.contains("Question 4 of 14") and says(screen, "saw you at Dunlin")
+  expect says(screen, "He strikes out your answer to question 2.")
+}
+
+test "a second arrest over the same statement says what was struck, from its top" {
+  var desk = Desk.inspected(opening_answers + too_soon_twice)
+  desk.session.resize((80, 12))
+  expect desk.press("\x1b[F").contains(offer_help)
+  expect says(desk.press(ctrl_x), "He strikes out your answer to question 2.")
+  desk.session.resize((80, 24))
+  desk.expect_no_offer("At question 4 you told me:")
+}
+
+test "he says why he won't let you change your story to a long time at sea" {
+  for night in 0..40 {
+    (game, told) = inspector.asked_where_again(night) else continue
+    if told.fact.span.until - told.fact.span.from < 50 { continue }
+    var desk = Desk { app: App.new(night, :inspector), session: ui.Session.new((80, 24)) }
+    answers = game.transcript.filter(line => line.speaker is :player).map(line => line.text)
+    for answer in [""] + answers + ["at sea {wording.when(told.fact.span)}"] {
+      _ = desk.press("{answer}\r")
+    }
+
+    return desk.expect_no_offer("He won't trade that stay for so long at sea.")
+  }
+
+  panic("he never asked about a long stay")
+}
+
+test "the chart gives way to what he says after a change of story" {
+  var desk = Desk.inspected(opening_answers + [too_soon], (60, 24))
+  expect desk.press("\t").contains("Minutes' row")
+  expect desk.press(ctrl_x).contains("He strikes out your answer to question 2.")
 }
