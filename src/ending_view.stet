@@ -79,9 +79,15 @@ pub fn show(edit app: App, columns: Size) {
   now = app.replay_minute
 
   ui.text("He shuts his notebook. “It could have happened. You may go.”", style: officer)
+
+  // These share a row, since the lists of stays need the rest.
+  var record = List<Text>()
   if app.game.opponent is :inspector {
-    ui.text("You beat the Inspector in {app.game.number} questions.", style: strong)
+    record.push("You beat the Inspector in {app.game.number} questions.")
   }
+
+  if app.game.struck is not none { record.push("You changed your story once.") }
+  if not record.is_empty() { ui.text(record.join(" "), style: strong) }
 
   if columns >= 2 * chart_view.width + gap {
     side_by_side(panels, now)

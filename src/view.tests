@@ -720,8 +720,8 @@ test "the Inspector's objections cost nothing, and he gives no warning of a clas
   expect desk.press("\r").contains("At question 2 you told me:")
 }
 
-// Keeps to the story so far until the Inspector lets you go, and skips the replay.
-fn Desk.beat_inspector(edit self) -> Text {
+// Keeps to the story so far until he lets you go, and skips the replay.
+fn Desk.keep_to_story(edit self) -> Text {
   while @app.game.stage is :asking(_, _) {
     @app.typed = plodder.reply(@app.game)
     @app.submit(Page { top: 0, end: 0, is_last: true })
@@ -732,7 +732,7 @@ fn Desk.beat_inspector(edit self) -> Text {
 
 test "the ending says that you beat the Inspector, and in how many questions" {
   var desk = Desk.inspected(opening_answers + five_stays)
-  expect desk.beat_inspector().contains("You beat the Inspector in 17 questions.")
+  expect desk.keep_to_story().contains("You beat the Inspector in 17 questions.")
   expect desk.title().contains("Inspector") and not Desk.survived().press("").contains("Inspector")
   _ = desk.press(ctrl_r)
   expect desk.title().ends_with("Question 1, 3 holes left")
@@ -742,7 +742,7 @@ test "however many stays you gave the Inspector, the ending scrolls to each" {
   set_time_limit(120s)
   (answers, stays) = each((opening_answers + five_stays, 8), (List<Text>(), 238))
   var desk = Desk.inspected(answers, each((80, 24), (60, 24)))
-  _ = desk.beat_inspector()
+  _ = desk.keep_to_story()
   var screens: List<Text> = [desk.press("\x1b[H")]
   while screens.size == 1 or screens[screens.size - 1] != screens[screens.size - 2] {
     screens.push(desk.press(down.repeat(2)))
@@ -865,4 +865,28 @@ test "the chart gives way to what he says after a change of story" {
   var desk = Desk.inspected(opening_answers + [too_soon], (60, 24))
   expect desk.press("\t").contains("Minutes' row")
   expect desk.press(ctrl_x).contains("He strikes out your answer to question 2.")
+}
+
+test "the ending says that you changed your story, and has nothing of the struck answer" {
+  var answers = opening_answers + [too_soon]
+  answers[1] = each(answers[1], "the inn until 11 with Silas and Meg")
+  var desk = Desk.inspected(answers)
+  _ = desk.press(ctrl_x)
+  for answer in four_stays { _ = desk.press("{answer}\r") }
+  ending = desk.keep_to_story()
+  expect ending.contains("You beat the Inspector in 16 questions. You changed your story once.")
+  expect ending.contains("You made up 6 people and 1 place.")
+
+  desk.session.resize((80, 40))
+  whole = desk.press("")
+  expect whole.contains("10:45       Brackby with Silas") and whole.contains("the chapel")
+  expect not whole.contains("inn") and not whole.contains("Meg")
+}
+
+test "the officer's ending says that you changed your story, only if you did" {
+  var desk = Desk.after(opening_answers[..2] + ["Culver from 11:10 until 1 with only Ann"])
+  _ = desk.press("{ctrl_x}{opening_answers[2]}\r")
+  expect desk.keep_to_story().contains("\nYou changed your story once.")
+  expect desk.app.game.number == 14 and not Desk.survived().press("").contains("changed")
+  expect not Desk.inspected(opening_answers + five_stays).keep_to_story().contains("changed")
 }
