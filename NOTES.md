@@ -78,8 +78,8 @@ All but rules 9 and 10 hold for both the officer and the Inspector.
 - Changing your story strikes out just the quoted answer. Any other stands as it was previewed, even
   one that went back over the struck answer and has its people or its made-up place.
 - He takes your new statement as he quoted it, under the number of the question that you were caught
-  at. The line about the struck answer takes the place of his usual remark. After his last question,
-  you go straight to the ending.
+  at. The line about the struck answer takes the place of his usual remark, and a question that quotes
+  a huge name may push it out of sight. If he has no more to ask, you go straight to the ending.
 - What was said before the change stays in the conversation until it scrolls away.
 - An Enter that's typed ahead counts. The preview has to fit the window, but it may be gone before
   the terminal has drawn it.

@@ -372,3 +372,80 @@ test "a changed story loses the quoted answer, gains the new one, and goes on" {
   expect game.stage is :cleared and game.number == 14
   expect not game.transcript[said..].any(line => line.text.contains("the inn"))
 }
+
+// Returns the interview one question on, by odd answers if they get there and else by safe ones.
+// From question `change_at`, it changes the story whenever that's offered and lets it go on.
+fn one_question_on(game: Interview, change_at: Int, edit rng: Rng) -> Interview {
+  var next = copy game
+  for _ in 0..30 {
+    next.answer(odd_answer(next, edit rng)) catch _ {}
+    if game.number >= change_at { try_changing_story(edit next) }
+    if next.stage is :accused(_) { next = game }
+    if next.number > game.number or next.stage is :cleared { return next }
+  }
+
+  // A changed story can close both ends of a hole, which are all that `safe_answers` tries.
+  answers: List<Text> = if game.stage is :asking(_, draft) and draft.hole is not none {
+    [plodder.reply(game)]
+  } else {
+    safe_answers(game) else panic("there's no way past question {game.number}")
+  }
+
+  next = game
+  for answer in answers { next.answer(answer) }
+  next
+}
+
+// Asks to change the story, and checks that the notebook loses just what it may.
+fn try_changing_story(edit game: Interview) {
+  before = copy game
+  game.change_story()
+  if before.offer() is not :strike(_) {
+    expect game.stage == before.stage and game.book.entries == before.book.entries
+    return
+  }
+
+  lost = before.book.entries.filter(entry => not game.book.entries.has(entry))
+  expect before.struck is none and before.stage is :accused(clash) and lost == [clash.earlier]
+  expect lost[0].source is :answer(question) and question > 1
+}
+
+// Checks that a question speaks only of people and places that are in the notebook.
+fn expect_nothing_struck(question: Question, entries: [Entry]) {
+  (draft, known) = (question.draft, cast.names_in(entries))
+  expect draft.company.names.all(name => known.has(name))
+  if draft.subject is some(name) { expect known.has(name) }
+  if draft.setting is not none { expect entries.any(entry => entry.setting == draft.setting) }
+}
+
+test "wherever a story is changed, each question has a safe answer, and he lets you go in the end" {
+  set_time_limit(120s)
+  opponent = each(Opponent.all)
+  var changed_at = Set<Int>()
+  for seed in 0..80 {
+    var game = Interview.new(seed, opponent), rng = random.new(seed)
+    change_at = rng.between(1, if opponent is :officer { 14 } else { 30 })
+    while copy game.stage is :asking(question, _) {
+      expect_nothing_struck(question, game.book.entries)
+      next = one_question_on(game, change_at, edit rng)
+      if next.struck != game.struck { changed_at.add(game.number) }
+      game = next
+    }
+
+    expect game.stage is :cleared
+    expect if opponent is :officer {
+      game.number == 14
+    } else {
+      most_spare_minutes(game.book.entries) <= 20
+    }
+
+    // Each question has its one statement, but for the struck one.
+    expect game.book.entries.filter_map(entry => if entry.source is :answer(number) {
+      some(number)
+    } else {
+      none
+    }) == List.filled_by(game.number, at => at + 1).filter(number => number != game.struck)
+  }
+
+  expect changed_at.size >= 8
+}

@@ -890,3 +890,36 @@ test "the officer's ending says that you changed your story, only if you did" {
   expect desk.app.game.number == 14 and not Desk.survived().press("").contains("changed")
   expect not Desk.inspected(opening_answers + five_stays).keep_to_story().contains("changed")
 }
+
+test "at 80 by 24, the conversation says what he struck, at any question" {
+  set_time_limit(120s)
+  var changed = 0
+  for night in 0..12 {
+    var desk = Desk { app: App.new(night, is_briefing: false), session: ui.Session.new((80, 24)) }
+    liar = Liar.new(desk.app.game.real, night, flourish: " {rambling(1 + 40 * (night % 2))}")
+    while desk.app.game.stage is :asking(_, _) {
+      for slip in ["Culver", "Dunlin", "Fulmar", "no", "Ann {rambling(80)} at Culver"] {
+        var app = copy desk.app
+        app.typed = slip
+        app.submit(Page { top: 0, end: 0, is_last: true })
+        :strike(question) = app.game.offer() else continue
+        var slipped = Desk { app, session: ui.Session.new((80, 24)) }
+        expect slipped.press("").contains(offer_help)
+        screen = slipped.press(ctrl_x)
+
+        // His next question comes first, and one that quotes the long name needs all the room.
+        if slipped.app.game.transcript.last() is some(line) and line.text.contains(rambling(40)) {
+          continue
+        }
+
+        expect says(screen, "He strikes out your answer to question {question}.")
+        changed += 1
+      }
+
+      desk.app.typed = liar.reply(desk.app.game)
+      desk.app.submit(Page { top: 0, end: 0, is_last: true })
+    }
+  }
+
+  expect changed > 20
+}

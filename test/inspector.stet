@@ -1,5 +1,5 @@
 // Plays the longest kind of interview against the Inspector in the built program, PROGRAM: hundreds
-// of stays that take no time, each gone back over, and then the ending.
+// of stays that take no time, each gone back over, a late change of story, and then the ending.
 import exec
 import net
 import settings
@@ -53,6 +53,15 @@ fn one_question_on(game: Interview) -> (Interview, Text) {
   panic("question {game.number} has no safe answer")
 }
 
+// Returns the game after you deny where you were and change your story, if that's possible here.
+fn denied(game: Interview) -> Interview? {
+  var next = copy game
+  next.answer("no") catch _ { return none }
+  if next.offer() is not :strike(_) { return none }
+  next.change_story()
+  next
+}
+
 fn main() {
   program = settings.program("PROGRAM") else panic("PROGRAM isn't set")
   options = exec.Start {
@@ -84,6 +93,15 @@ fn main() {
 
   while game.stage is :asking(_, _) {
     wait_for(terminal, edit screen, "Question {game.number},")
+    if game.number > 450 and denied(game) is some(changed) {
+      terminal.add("no\r".bytes)
+      wait_for(terminal, edit screen, "ctrl+x change my story")
+      terminal.add("\x18".bytes)
+      wait_for(terminal, edit screen, "He strikes out your answer")
+      game = changed
+      continue
+    }
+
     (next, answer) = one_question_on(game)
     terminal.add("\x1b[200~{answer}\x1b[201~\r".bytes)
     game = next
@@ -91,6 +109,7 @@ fn main() {
 
   if game.number < 500 { panic("that took only {game.number} questions") }
   wait_for(terminal, edit screen, "You beat the Inspector in {game.number} questions.")
+  wait_for(terminal, edit screen, "You changed your story once.")
   terminal.add(" ".bytes)
   wait_for(terminal, edit screen, "watch again")
   terminal.add("\x1b[H".bytes)
