@@ -5,7 +5,9 @@ import ./draft { Draft, Question }
 import ./holes { has_no_hole }
 import ./inspector { Plan }
 import ./nights { can_both_be_true, is_fair_reason }
-import ./notebook { Clash, Entry, Notebook, can_all_be_true, is_first_clash, places_witnesses }
+import ./notebook {
+  Clash, Entry, Notebook, can_all_be_true, is_first_clash, places_witnesses, without,
+}
 import ./questions
 import ./remarks
 import ./smuggling { RealNight }
@@ -57,6 +59,27 @@ pub type Interview {
   claim if @opponent is :inspector and @stage is :asking(asked, current) {
     asked.draft.longest_stay == 60 and current.longest_stay == 60
   }
+  // A struck answer isn't in the notebook, and is neither half of an accusation.
+  claim if @struck is some(question) {
+    question < @number and every entry in @book.entries { entry.source != :answer(question) }
+  }
+  claim if @stage is :accused(clash) { clash.later.source == :answer(@number) }
+  // No question's number is used again, so a struck answer can't come back.
+  claim @stage is :cleared or every entry in @book.entries {
+    if entry.source is :answer(question) { question < @number }
+  }
+  claim every method { strikes_one_answer_at_most(old self, self) }
+
+// The notebook loses nothing but the one answer that's struck, and that's never the alibi.
+spec fn strikes_one_answer_at_most(was: Interview, now: Interview) -> Bool {
+  (was.struck is none or now.struck == was.struck) and every entry in was.book.entries {
+    now.book.entries.has(entry)
+      or was.struck is none
+        and entry.source is :answer(question)
+        and question != 1
+        and now.struck == question
+  }
+}
 
 fn next_question(
   opponent: Opponent,
@@ -99,24 +122,6 @@ fn Interview.say(edit self, speaker: Speaker, text: Str) {
   @transcript.push(Line { question: @number, speaker, text })
 }
 
-fn Interview.move_on(edit self) {
-  question = next_question(
-    @opponent,
-    @number + 1,
-    @real,
-    @book.entries,
-    edit @plan,
-    edit @rng,
-  ) else {
-    @stage = :cleared
-    return
-  }
-
-  @number += 1
-  @stage = :asking(question, question.draft)
-  @say(:officer, question.prompt)
-}
-
 // A statement that fits with all the earlier ones is written down. Any other is quoted back at you.
 pub spec fn is_judged(entry: Entry, before: [Entry], after: [Entry], stage: Stage) -> Bool {
   if can_all_be_true(before + [entry]) {
@@ -126,17 +131,46 @@ pub spec fn is_judged(entry: Entry, before: [Entry], after: [Entry], stage: Stag
   }
 }
 
-fn Interview.record(edit self, entry: Entry) {
-  require @stage is :asking(_, _)
-  claim is_judged(entry, old @book.entries, @book.entries, @stage)
+// Judges a statement, after striking out any answer that it replaces, and moves on if it stands.
+// That's one method, since Interview's claims don't hold between those steps.
+fn Interview.record(edit self, entry: Entry, replaces: Int? = none) {
+  proved require @stage is not :cleared, entry.source == :answer(@number)
+  proved require if replaces is some(question) {
+    @struck is none and question != alibi_question and question < @number
+  }
+
+  claim if replaces is some(question) {
+    @struck == question
+      and is_judged(entry, without(question, old @book.entries), @book.entries, @stage)
+  } else {
+    @struck == old @struck and is_judged(entry, old @book.entries, @book.entries, @stage)
+  }
+
+  if replaces is some(question) {
+    @say(:narrator, "He strikes out your answer to question {question}.")
+    @struck = question
+    @plan.forget(question)
+    @book.strike_out(question)
+  }
 
   if @book.write(entry) is some(clash) {
     @stage = :accused(clash)
-  } else {
-    remark = remarks.remark(entry, @book.entries[..@book.entries.size - 1], edit @rng)
-    @say(:narrator, remark)
-    @move_on()
+    return
   }
+
+  if replaces is none {
+    remark = remarks.remark(entry, @book.entries[..@book.entries.size - 1], edit @rng)
+    @transcript.push(Line { question: @number, speaker: :narrator, text: remark })
+  }
+
+  next = next_question(@opponent, @number + 1, @real, @book.entries, edit @plan, edit @rng) else {
+    @stage = :cleared
+    return
+  }
+
+  @number += 1
+  @stage = :asking(next, next.draft)
+  @say(:officer, next.prompt)
 }
 
 // Returns the statement as it would stand after this answer, or fails with his objection.
@@ -192,6 +226,19 @@ pub type Offer =
   | nothing
 
 pub fn Interview.offer(self) -> Offer {
+  // Any answer but the alibi may be struck, once. Only the Inspector refuses, and only time at sea.
+  claim if @struck is none
+      and @stage is :accused(clash)
+      and clash.earlier.source is :answer(question)
+      and question != 1 {
+    result == :strike(question)
+      or result is :too_long_at_sea
+        and @opponent is :inspector
+        and clash.later.fact.whereabouts is :at_sea
+  } else {
+    result is :nothing
+  }
+
   :accused(clash) = @stage else return :nothing
   :answer(question) = clash.earlier.source else return :nothing
   if @struck is not none or question == alibi_question { return :nothing }
@@ -207,10 +254,13 @@ pub fn Interview.offer(self) -> Offer {
 // Strikes out the answer that he has quoted, if that's allowed, and judges your new statement
 // again. It may still clash with another entry.
 pub fn Interview.change_story(edit self) {
+  claim if (old self).offer() is :strike(question) and old @stage is :accused(clash) {
+    @struck == question
+      and is_judged(clash.later, without(question, old @book.entries), @book.entries, @stage)
+  } else {
+    identical(self, old self)
+  }
+
   (:strike(question), :accused(clash)) = (@offer(), copy @stage) else return
-  @say(:narrator, "He strikes out your answer to question {question}.")
-  @struck = question
-  @plan.forget(question)
-  @book.strike_out(question)
-  if @book.write(clash.later) is some(next) { @stage = :accused(next) } else { @move_on() }
+  @record(clash.later, replaces: question)
 }

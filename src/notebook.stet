@@ -81,8 +81,14 @@ pub fn Notebook.write(edit self, entry: Entry) -> Clash? {
   none
 }
 
+pub spec fn without(question: Int, entries: [Entry]) -> [Entry] {
+  entries.filter(entry => entry.source != :answer(question))
+}
+
 // Removes your answer to this question, as if it had never been given.
 pub fn Notebook.strike_out(edit self, question: Int) {
+  claim @entries == without(question, old @entries)
+
   @entries.retain(entry => entry.source != :answer(question))
 }
 

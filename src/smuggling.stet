@@ -71,6 +71,9 @@ fn sighting(witness: Str, harbor: Harbor, minute: Minute, names: [Text] = []) ->
 // A witness is a person like any other, who can't also be with you in another harbor.
 fn with_witnesses_placed(sightings: [Entry]) -> List<Entry> {
   claim places_witnesses(result)
+  claim every entry in result {
+    any seen in sightings { entry.source == seen.source }
+  }
 
   sightings + sightings.map(seen => witness_at(seen))
 }
@@ -83,6 +86,7 @@ fn witness_at(seen: Entry) -> Entry {
 
 pub fn RealNight.new(edit rng: Rng) -> RealNight {
   claim places_witnesses(result.evidence)
+  claim every entry in result.evidence { entry.source is :witness(_) }
 
   cheese = cheeses[rng.below(cheeses.size)]
   mate = mates[rng.below(mates.size)]
