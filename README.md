@@ -38,8 +38,27 @@ so he goes by these lists:
 Other wording can be misread: `Tom obviously` is someone called Tom Obviously, and `I had quit Culver`
 puts you at Culver. The preview shows it, so read that before you press Enter.
 
-An accusation or an ending stays until you press Ctrl-N for a new night, Ctrl-R to retry this one, or
-Ctrl-Q to quit. On the ending, the arrows scroll your story, and Space skips or repeats the replay.
+An accusation or an ending stays until you press Ctrl-N for a new night, Ctrl-R to retry this one,
+Ctrl-Q to quit, or Ctrl-X where it's offered. On the ending, the arrows scroll your story, and Space
+skips or repeats the replay.
+
+## Changing your story
+Once in an interview, you can say that you misremembered. If he arrests you over one of your earlier
+answers, the accusation offers Ctrl-X. He strikes out that answer, takes your new statement instead,
+and goes on to the next question:
+
+    He strikes out your answer to question 2.
+
+It's as if you had never given it. He doesn't quote it or go back over it, it isn't on your chart, and
+a name that was only there is new to him again. If you survive, the ending says that you changed your
+story. Ctrl-R and Ctrl-N give you the chance back.
+
+- You can't strike out his sightings, his witnesses, your oath, or your alibi, which is your answer to
+  question 1.
+- Only the quoted answer goes. If your new statement clashes with another as well, such as one in which
+  you repeated it, he arrests you again.
+- The Inspector asks about any hole that the struck answer leaves. He won't trade a stay for so long at
+  sea that you could be left with a hole that no stay can fill.
 
 ## The Inspector
 He wants the whole night. Start with `--inspector`, or press i on the briefing, which changes between
@@ -67,7 +86,13 @@ src/nights.stet defines that, apart from the officer's own reasoning.
 
 - He accuses you exactly when your new statement, your earlier ones and his evidence can't all be
   true. So if you survive, your story could have happened. This goes for the Inspector too, so
-  a hole never gets you arrested.
+  a hole never gets you arrested. A struck answer is no longer one of your earlier ones.
+- A struck answer is out of his notebook for good, and no accusation quotes it. The notebook loses
+  one answer at most in an interview, and never his evidence, your oath or your alibi.
+- When he quotes an answer other than your alibi, and you haven't changed your story yet, you may,
+  unless he's the Inspector and your new statement has you at sea. Which time at sea he refuses is
+  only tested. Changing it strikes out just that answer, and he judges your new statement against all
+  the rest. If it isn't allowed, trying leaves the interview as it was.
 - If the Inspector lets you go, your night has no hole.
 - His search for holes finds every one and nothing else, and picks the one with most spare minutes,
   or the earliest of equals. Putting that into a question and the title line is only tested.
@@ -109,9 +134,11 @@ The proofs are about calls that return, and don't rule out a panic.
 - That a name means the same person when it's typed back in any form that he shows, alone or in a
   list in any order.
 - That no text which you type or paste leaves an accusation or an ending.
+- That Ctrl-X is offered and works on the screen, and that his later questions, your chart and the
+  ending have nothing from a struck answer.
 - That the officer asks all 14 questions before he lets you go.
 - That the Inspector asks his questions in order, goes back once over each stay, and runs out of
   questions in the end, even after hundreds of stays that take no time. The ending scrolls to each.
 - That every night can be survived, and every question has a safe answer, with room to give it at
-  80 by 24, against either of them.
+  80 by 24, against either of them. The safe answers are tested after a change of story too.
 - That the drawn night could have happened, and agrees with where you said you were and with whom.
