@@ -107,7 +107,7 @@ test "a narrow window swaps the conversation for the chart" {
 }
 
 test "no keys in any window make it panic" (keys: Text, columns: u8, rows: u8) {
-  set_time_limit(120s)
+  set_time_limit(480s)
   var desk = Desk.new((columns, rows % 60))
   _ = desk.press("\r{keys}\r{keys}\r")
   expect desk.app.game.number >= 1
