@@ -81,45 +81,54 @@ Then he goes back once over every stay, and ends with the officer's last questio
 more questions, and more names to keep straight. The ending says how many it took, so try for fewer.
 
 ## What's proved
-A story "could be true" if some night fits it in which nobody beats the rowing times.
-src/nights.stet defines that, apart from the officer's own reasoning.
+His notebook has an entry for each piece of his evidence, for your oath, and for each statement that
+he has written down. Entries "could be true" if some night fits them all in which nobody beats the
+rowing times. src/nights.stet defines that, apart from his own reasoning.
 
-- He accuses you exactly when your new statement, your earlier ones and his evidence can't all be
-  true. So if you survive, your story could have happened. This goes for the Inspector too, so
-  a hole never gets you arrested. A struck answer is no longer one of your earlier ones.
-- A struck answer is out of his notebook for good, and no accusation quotes it. The notebook loses
-  one answer at most in an interview, and never his evidence, your oath or your alibi.
-- When he quotes an answer other than your alibi, and you haven't changed your story yet, you may,
-  unless he's the Inspector and your new statement has you at sea. Which time at sea he refuses is
-  only tested. Changing it strikes out just that answer, and he judges your new statement against all
-  the rest. If it isn't allowed, trying leaves the interview as it was.
-- If the Inspector lets you go, your night has no hole.
-- His search for holes finds every one and nothing else, and picks the one with most spare minutes,
-  or the earliest of equals. Putting that into a question and the title line is only tested.
-- Each of the Inspector's questions has the limit of 60 minutes, and no answer gets a longer stay past
-  it. Where a question names a hole, no answer gets times outside it past him, or a list of names that
-  he has all heard. That he takes the stays that he should is only tested, as is his refusing the sea
-  or no company, and his asking for both ends of a stay.
-- An accusation holds your new statement and one entry from his notebook. Those two can't both be
-  true, though either could alone, and no earlier entry clashes with your statement. The notebook
-  opens with his evidence and your oath, and has each witness in the harbor where he saw something.
-- The person, the harbors and the minutes that he explains a clash with are what those two entries
-  and the rowing times say. Putting them into a sentence is only tested.
-- On Enter, he judges the statement that the preview works out, and only if it's finished and the
-  preview is on its last page. An answer that he objects to changes nothing in the interview, and
-  taking one back changes nothing in the notebook.
-- A page of a long preview fits the room that it's given, and turning it skips no row. Working out
-  that room, and drawing the page, are only tested.
-- Once a list of names has been picked out of a phrase, one that's spelled just as one that he knows
-  is that person, whoever else he knows or is in the list. Two different names in it are two people.
-  Which spellings are one name, and whom part of a name means, are only tested.
-- The step that puts an answer's times into a statement either objects or keeps them all: the start,
-  the end, the length and any minute that was named. Picking them out of your words, and which ones
-  he accepts, are only tested.
-- Rowing times, which are a constant table of whole minutes, are the same both ways, and no detour
-  is quicker.
+The proofs are about your statements as he has read them. Reading your words into an entry, and
+showing anything on the screen, are only tested. The proofs don't rule out a crash either.
 
-The proofs are about calls that return, and don't rule out a panic.
+**Accusations,** by either opponent:
+- He accuses you exactly when your new statement and his notebook can't all be true. So if you survive,
+  your story could have happened, and a hole never gets you arrested.
+- He quotes your new statement, and the first entry in his notebook that clashes with it. Either could
+  be true alone, but not both.
+- The person, the harbors and the minutes in his explanation are what those two and the rowing times
+  say.
+- The notebook opens with his evidence and your oath, and has each witness in the harbor where he saw
+  something.
+- Rowing times are a fixed table of whole minutes. They're the same both ways, and no detour is quicker.
+
+**Changing your story:**
+- A struck answer is out of his notebook for good, and no accusation quotes it. A later answer that
+  repeated part of it does stay, and he can quote that.
+- The notebook loses one answer at most in an interview, and never his evidence, your oath or your alibi.
+- You may change your story once, when he quotes any answer but your alibi. Only the Inspector may
+  refuse, and only if your new statement has you at sea. Which time at sea he refuses is only tested.
+- A change strikes out just the quoted answer, and he judges your new statement against all the rest.
+  Trying one that isn't allowed does nothing.
+
+**The Inspector:**
+- If he lets you go, your night has no hole.
+- He finds every hole and nothing else, and picks the one with most spare minutes, or the earliest of
+  equals. That he then asks about that one is only tested.
+- At every question, he objects to a stay of more than 60 minutes.
+- When he asks about a hole, he objects to times outside it, and to a list of names with nobody new.
+  That he takes a good stay, asks for both its ends, and refuses the sea or no company is only tested.
+
+**Your answers:**
+- On Enter, he judges the statement that was worked out for the preview, and only if it's finished and
+  the preview is on its last page.
+- An answer that he objects to changes nothing in the interview, and taking one back changes nothing in
+  the notebook.
+- Turning the pages of a long preview skips no row, and each page fits the room that it's given.
+  Working out that room is only tested.
+- A name that's spelled just as one that he knows is that person, and two different names in one list
+  are two people. Which names he knows, which spellings are one name, and whom part of a name means
+  are only tested.
+- Once he has recognized a start, an end, a length or a minute in an answer, he keeps it or objects.
+  He may not recognize one, as in `from 12 midnight`, so read the preview. Which times he accepts is
+  only tested.
 
 ## What's checked as you play
 - Each name in an answer is read again by itself, and he objects unless it comes out the same.
@@ -135,7 +144,7 @@ The proofs are about calls that return, and don't rule out a panic.
   list in any order.
 - That no text which you type or paste leaves an accusation or an ending.
 - That Ctrl-X is offered and works on the screen, and that his later questions, your chart and the
-  ending have nothing from a struck answer.
+  ending leave out a struck answer. Its people and its made-up place stay if a later answer has them.
 - That the officer asks all 14 questions before he lets you go.
 - That the Inspector asks his questions in order, goes back once over each stay, and runs out of
   questions in the end, even after hundreds of stays that take no time. The ending scrolls to each.
