@@ -923,3 +923,57 @@ test "at 80 by 24, the conversation says what he struck, at any question" {
 
   expect changed > 20
 }
+
+// Faces the officer or the Inspector on night 7, and gives these answers.
+fn Desk.with_either(answers: [Text]) -> Desk {
+  if each(false, true) { Desk.inspected(answers) } else { Desk.after(answers) }
+}
+
+// Returns the preview of an answer, and clears the answer away.
+fn Desk.preview_of(edit self, answer: Str) -> Text {
+  shown = preview_on(@press(answer))
+  _ = @press("\x15")
+  shown
+}
+
+test "the dancing master is a name, in either order, and isn't the singing nun" {
+  first: List<Text> = ["Culver until 2", "the dancing master and Tom"]
+  expect Desk.with_either(first[..1])
+    .preview_of(first[1])
+    .ends_with(
+      squeezed(
+        "with the dancing master and Tom and nobody else. New to him: the dancing master and Tom."
+      )
+    )
+
+  told = first + opening()[1..]
+  expect Desk.after(told + ["Tom and the dancing master at Culver"]).app.game.number == 8
+  changed = Desk.after(told + ["Tom and the singing nun at Culver"])
+  expect changed.app.game.stage is :accused(clash) and clash.earlier.source == :answer(1)
+}
+
+test "he objects to cutting words off a name if more of the list may be in them, and quotes them" {
+  var desk = Desk.with_either(["Culver until 2"])
+  for (answer, quoted) in [
+    ("my brother in law and Tom", "in law and Tom"),
+    ("my brother in law, Tom", "in law, Tom"),
+    ("the man from Dunlin and Tom", "from Dunlin and Tom"),
+    ("Tom at Culver and Ann", "at Culver and Ann"),
+    ("Tom at the Fox and Hounds", "at the Fox and Hounds"),
+    ("Tom and Singing Sam", "and Singing Sam"),
+  ] {
+    expect desk.objection_to(answer).contains(squeezed("‘{quoted}’"))
+  }
+}
+
+test "a pastime, a harbor or nobody else can follow a name" {
+  answer: Text = each("Tom playing cards", "Tom at Culver and nobody else")
+  expect Desk.with_either(["Culver until 2", answer]).last_statement().map(sentence)
+    == "I was at Culver from 1:45am until 2:00am, with Tom and nobody else."
+}
+
+test "a place that the preview shows can have an and in it, after a name" {
+  desk = Desk.with_either(["Culver until 2 with Tom at the Fox and Hounds"])
+  expect desk.last_statement().map(sentence)
+    == "I was at Culver (the Fox and Hounds) from 1:45am until 2:00am, with Tom."
+}
