@@ -233,3 +233,84 @@ test "a name means the same, whichever people that he knows are in the statement
       == Set.of(present + [meant])
   }
 }
+
+// Returns each order of each two or three of these.
+fn short_lists(names: [Text]) -> List<List<Text>> {
+  selections(names).flat_map(people => match people {
+    [a, b] => [[a, b], [b, a]]
+    [a, b, c] => [[a, b, c], [a, c, b], [b, a, c], [b, c, a], [c, a, b], [c, b, a]]
+    else => []
+  })
+}
+
+// Each is one person, though most have a word that could begin a place, a pastime or a time.
+const awkward_people: List<Text> = [
+  "Tom",
+  "Ash",
+  "Midnight",
+  "the dancing master",
+  "my brother in law",
+  "the man from Culver",
+  "the old singing nun",
+  "the under butler",
+  "Ann until 12 playing cards",
+  "Fishing Sam",
+]
+
+test "he takes a list whole or objects, and its order never changes who is in it" {
+  set_time_limit(120s)
+  (blank, lead, ending) = each(
+    (draft.Blank.company, "", ""),
+    (draft.Blank.company, "", " and nobody else"),
+    (draft.Blank.place, "Culver with only ", ""),
+  )
+  asked = Draft.about(180, [blank])
+  var first_heard = Map<List<Text>, List<Text>>()
+  for people in short_lists(awkward_people) {
+    for list in [people.join(" and "), people.join(", "), listed(people)] {
+      answered = asked.with_answer("{lead}{list}{ending}", []) catch _ { continue }
+      names = answered.company.names.sorted()
+      expect (list, names) == (list, first_heard.get_or_insert(people.sorted(), names))
+
+      // After a comma, "Fishing Sam" can't be told from "fishing alone".
+      if not list.ends_with(", Fishing Sam") { expect (list, names.size) == (list, people.size) }
+    }
+  }
+
+  expect first_heard.size >= 60  // Objecting to every list wouldn't pass.
+}
+
+test "a description can begin with a pastime, and is never cut down to its first word" {
+  lead = each("the", "a", "an", "my", "your", "his", "their", "our", "Tom's", "a friend of the")
+  for pastime in "playing drinking eating mending fishing singing dancing rowing".words() {
+    name = "{lead} {pastime} partner"
+    expect heard("{name} and Ann").map(names => names.join("|").lower_ascii())
+      == "{name}|ann".lower_ascii()
+  }
+}
+
+test "nobody is called just the, a, my or his" {
+  word = each("the", "a", "an", "my", "your", "his", "their", "our")
+  for rest in ["", "under butler", "in laws", "Dunlin cousin", "only friend", "for an hour"] {
+    for list in ["{word} {rest}", "Tom and {word} {rest}", "{word} {rest}, Tom"] {
+      expect heard(list) is none
+    }
+  }
+}
+
+test "words after a name that can't be more of the list are no reason to object" {
+  expect heard(
+    each(
+      "Tom playing cards at the inn",
+      "Tom, at Culver, playing cards",
+      "Tom at the inn, Culver",
+      "Tom at Culver, 11",
+      "Tom playing cards and nobody else at Culver",
+      "Tom at Culver and me",
+      "drinking and singing with Tom",
+      "at the Fox and Hounds with Tom",
+    )
+  ) == ["Tom"]
+  expect heard(each("Tom at Culver with Ann", "Tom at Culver and with Ann")) == ["Tom", "Ann"]
+  expect heard(each("alone, drinking and singing", "at the Fox and Hounds, alone")) == []
+}
