@@ -29,6 +29,7 @@ Changing your story clashes with an older rule in three cases. Is each settled a
 10. Whatever I've told the Inspector, he runs out of questions in the end.
 11. A struck answer is never used against me.
 12. I strike out one answer at most in an interview, and never his evidence, my oath or my alibi.
+13. If I name the same people twice, in any order, he never arrests me over the order.
 
 All but rules 9 and 10 hold for both the officer and the Inspector.
 
@@ -51,6 +52,12 @@ All but rules 9 and 10 hold for both the officer and the Inspector.
   isn't dropped when you type him back in a list.
 - He objects to a name that holds a digit, ends in the word "sir", or holds one of the whole words
   again, too, also, then, as, who, same, him and them. He quotes the name. "Nasir" is a name.
+- Nobody is called just the, a, an, my, your, his, their or our. A pastime straight after one of those,
+  or after "Tom's", is part of the name, as in "my drinking partner".
+- A comma or a dash in the words that he'd cut off a name counts as an "and" if a name could begin after
+  it, since rule 13 needs that. "Tom, playing cards" is Tom, but he objects to "Tom and Singing Sam".
+- A place after "at" ends at a harbor or a time, so he objects to "with Tom at Culver and Ann" even where
+  the preview could show "Ann" as a place.
 - A made-up place, such as an inn, is somewhere in one of his six harbors, and he asks which.
 - Two harbors may each have a place of the same name, so made-up places never cause a clash.
 - When he asks you to name everyone, your list is everyone. Names that you offer unasked needn't be.

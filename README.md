@@ -32,11 +32,18 @@ so he goes by these lists:
 
 - He drops "sir" or "officer" when commas set it off, as in `Tom, sir`.
 - He objects to a name that holds a digit, ends in the word "sir", or holds one of the words again,
-  too, also, then, as, who, same, him and them. Any other words make a name.
+  too, also, then, as, who, same, him and them. Nobody is called just "the", "a", "my" or "his".
+- He ends a name where a place or a pastime could begin, as in `Tom at the inn` or `Tom playing cards`,
+  though `the dancing master` is a name. If the list could go on in the words that he'd cut off, as in
+  `my brother in law and Tom`, he objects and quotes them. He lets a place after "at" pass if the preview
+  shows it, as in `Culver with Tom at the Fox and Hounds`. Any other words make a name.
 - He objects to a harbor straight after "to", "for", "left" or "leaving", unless you were at sea.
 
-Other wording can be misread: `Tom obviously` is someone called Tom Obviously, and `I had quit Culver`
-puts you at Culver. The preview shows it, so read that before you press Enter.
+Other wording can be misread. The preview shows it, so read that before you press Enter.
+
+- `Tom obviously` is someone called Tom Obviously, and `I had quit Culver` puts you at Culver.
+- The last name in a list can be cut short. `my brother in law` is your brother, `the old dancing master`
+  is "the old", and `Tom, Singing Sam` is just Tom. `Culver with my man at arms and Tom` makes up a place.
 
 An accusation or an ending stays until you press Ctrl-N for a new night, Ctrl-R to retry this one,
 Ctrl-Q to quit, or Ctrl-X where it's offered. On the ending, the arrows scroll your story, and Space
@@ -142,6 +149,7 @@ showing anything on the screen, are only tested. The proofs don't rule out a cra
   terminal had shown it before an Enter that you typed ahead.
 - That a name means the same person when it's typed back in any form that he shows, alone or in a
   list in any order.
+- That he takes a list of names whole or objects, and that its order doesn't change who is in it.
 - That no text which you type or paste leaves an accusation or an ending.
 - That Ctrl-X is offered and works on the screen, and that his later questions, your chart and the
   ending leave out a struck answer. Its people and its made-up place stay if a later answer has them.

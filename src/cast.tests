@@ -84,7 +84,7 @@ test "your aunt is my aunt" {
 
 test "a shorter name and a longer one stay two people, once he has both" {
   known = cast_after(["Tom", "Old Tom", "Big Ann and Little Ann", "Ann", "Mr B", "Mr A", "B", "A"])
-  expect known == ["Tom", "Old Tom", "Big Ann", "Little Ann", "Ann", "Mr B", "Mr A", "a"]
+  expect known == ["Tom", "Old Tom", "Big Ann", "Little Ann", "Ann", "Mr B", "Mr A"]
   expect misheard(known) is none
 }
 
@@ -197,6 +197,11 @@ test "part of a name is that person just when it says who he is and whose he is"
   for part in selections(name.lower_ascii().words().map(word => "{word}"))[1..] {
     is_him = who.words().any(word => part.has(word)) and whose.words().all(word => part.has(word))
     for lead in ["", "the", "my", "your"] {
+      if part.all(word => word is "the" | "a" | "my") {
+        expect heard("{lead} {part.join(" ")}", [name]) is none
+        continue
+      }
+
       some([meant]) = heard("{lead} {part.join(" ")}", [name]) else panic("{part} isn't one name")
       expect (meant == name) == is_him
     }

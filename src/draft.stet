@@ -3,7 +3,7 @@ import ./cast
 import ./chart { Harbor }
 import ./facts { Company, Fact, Whereabouts }
 import ./notebook { Entry }
-import ./phrase { NotAName, Phrase, Puzzle, agreement, parse }
+import ./phrase { NotAName, Phrase, Puzzle, UnclearList, agreement, parse }
 import ./times { Minute, Span, clock }
 
 // `hint` is what the officer says to an answer that tells him nothing new.
@@ -190,11 +190,12 @@ fn Draft.take_answer(edit self, text: Str, blank: Blank, known: [Text]) {
   }
 
   asks_names = blank is :company | :witness
-  said = parse(text, expects_names: asks_names)
+  takes_setting = @setting is none and blank is :place | :setting
+  said = parse(text, expects_names: asks_names, shows_setting: takes_setting)
   @take_place(said)
   if @hole is none { @take_times(said, blank) } else { @take_times_in_hole(said, blank) }
   if @subject is none { @take_company(said, asks_names, known) }
-  if @setting is none and blank is :place | :setting { @setting = said.setting }
+  if takes_setting { @setting = said.setting }
 }
 
 // Objects to a stay that wouldn't fill the hole. Whether there's time to row is left to the
@@ -251,6 +252,9 @@ pub fn Draft.with_answer(self, text: Str, known: [Text]) -> Draft {
       Objection(objection) => objection
       Puzzle(puzzle) => Objection { reply: puzzle.reply }
       NotAName(stray) => Objection { reply: "‘{stray.words}’ isn't a name. Names, please." }
+      UnclearList(cut) => Objection {
+        reply: "I can't tell who's who in ‘{cut.words}’. Just their names, please.",
+      }
     }
   }
 

@@ -34,8 +34,12 @@ pub table Puzzle  | reply: Str {
   unclear_name    | "I can't tell where that name ends."
 }
 
-// Words that stood where a name would, but that hold a remark or a number, as "Tom Again" does.
+// Words that stood where a name would, but that hold a remark or a number, as "Tom Again" does,
+// or that name nobody, as "the" does.
 pub data NotAName { words: Text }
+
+// Words that would be cut off a name, but may hold more of the list, as "in law and Tom" does.
+pub data UnclearList { words: Text }
 
 type Idiom = sea | all_night | nobody_else | only | company | exception | hedge | filler
 
@@ -122,9 +126,17 @@ fn is_preposition(key: Str) -> Bool {
   key is "at" | "in" | "on" | "inside" | "under" | "behind" | "to" | "from"
 }
 
-fn starts_activity(key: Str) -> Bool {
-  key is "for" | "while" | "playing" | "drinking" | "eating" | "mending" | "fishing" | "singing"
-    | "dancing" | "talking" | "sleeping" | "praying" | "having"
+fn is_pastime(key: Str) -> Bool {
+  key is "playing" | "drinking" | "eating" | "mending" | "fishing" | "singing" | "dancing"
+    | "talking" | "sleeping" | "praying" | "having"
+}
+
+fn starts_activity(key: Str) -> Bool { key is "for" | "while" or is_pastime(key) }
+
+fn is_separator(key: Str) -> Bool { key is "and" | "," | "-" }
+
+fn is_determiner(key: Str) -> Bool {
+  key is "the" | "a" | "an" | "my" | "your" | "his" | "their" | "our"
 }
 
 fn is_address(key: Str) -> Bool { key is "sir" | "officer" }
@@ -142,15 +154,25 @@ fn ends_name(key: Str) -> Bool {
     or harbor_named(key) is not none
 }
 
+// The words that were cut off a list of names, from `start` until he's given names again.
+type Tail {
+  start: Int,
+  may_hold_names: Bool,
+  is_in_place: Bool = false,  // They've reached a place after "at" that the preview will show.
+  separator: Text? = none,    // The "and", comma or dash that another name could come after now.
+}
+
 // Words go to `name` while `is_naming`, and otherwise to `setting`.
 type Parser {
   words: List<Word>,
   is_naming: Bool,
+  shows_setting: Bool,
   position: Int = 0,
   phrase: Phrase = Phrase {},
   harbors: List<Harbor> = [],
   name: List<Word> = [],
   setting: List<Word> = [],
+  tail: Tail? = none,
   says_only: Bool = false,
   says_ashore: Bool = false,  // A harbor was given as a place, and not as part of a crossing.
   says_coming_or_going: Bool = false,
@@ -159,10 +181,27 @@ type Parser {
 
 fn Parser.key(self, offset: Int = 0) -> Str { key_at(@words, @position + offset) }
 
+// Returns whether the next word could begin a name, though the list was cut off before it.
+fn Parser.may_resume_list(self) -> Bool {
+  tail = @tail else return false
+  separator = tail.separator else return false
+  starts_no_name =
+    is_preposition(@key()) or @key() is "for" | "while" or is_pastime(@key()) and separator != "and"
+  not (tail.is_in_place or starts_no_name)
+}
+
 // Returns whether the next word would start a new part of the phrase, and not continue one, as
 // "Eel" does in "the Pig and Eel".
 fn Parser.is_between_parts(self) -> Bool {
-  not @is_naming and (@setting.is_empty() or ends_name(@key(-1)) and @key(-1) != "and")
+  may_be_name = @is_naming or @may_resume_list() and not @key().chars.any(unicode.is_digit)
+  not may_be_name and (@setting.is_empty() or ends_name(@key(-1)) and @key(-1) != "and")
+}
+
+// Returns whether the name so far needs another word, as "the" and "Tom's" do, but "Mr A" doesn't.
+fn Parser.is_name_unfinished(self) -> Bool {
+  last = @name.last()?.key else return false
+  is_initial = last is "a" | "an" and @name.size > 1 and @key(-2) != "of"
+  is_determiner(last) and not is_initial or last.ends_with("'s") or last.ends_with("s'")
 }
 
 fn Parser.end_name(edit self) {
@@ -186,6 +225,49 @@ fn Parser.end_name(edit self) {
 
   @phrase.names.push(parts.join(" "))
   @name.clear()
+}
+
+// Sends the words from here on to the setting.
+fn Parser.start_tail(edit self) {
+  // "Tom and Singing Sam" may be two people.
+  is_listed = is_pastime(@key()) and @key(-1) == "and"
+  @end_name()
+  @is_naming = false
+  @tail = Tail {
+    start: if is_listed { @position - 1 } else { @position },
+    may_hold_names: is_listed,
+  }
+}
+
+// Takes note of the next word, which is going to the setting.
+fn Parser.extend_tail(edit self) {
+  (key, may_be_name) = (copy @key(), @may_resume_list())
+  edit tail = @tail else return
+  if is_separator(key) {
+    if tail.separator != "and" { tail.separator = key }
+    return
+  }
+
+  if may_be_name { tail.may_hold_names = true }
+  if key == "at" { tail.is_in_place = @shows_setting }
+  tail.separator = none
+}
+
+fn Parser.end_tail(edit self) {
+  tail = @tail.take() else return
+
+  // "Drinking and singing with Tom" and "drinking and singing alone" are cut off no name.
+  is_about_you =
+    @phrase.names.is_empty() and (@key() == "with" or @words.any(word => word.key == "alone"))
+  if tail.may_hold_names and not is_about_you {
+    typed = @words[tail.start..@position].map(word => word.typed)
+    fail UnclearList { words: typed.join(" ").replace(" ,", ",") }
+  }
+}
+
+fn Parser.start_names(edit self) {
+  @end_tail()
+  @is_naming = true
 }
 
 fn set_time(edit slot: Minute?, value: Int) {
@@ -233,7 +315,12 @@ fn Parser.read_idiom(edit self) -> Bool {
   if is_negated_verb(@key()) { fail Puzzle.hedged }
   (text, idiom) =
     idioms.first_where(((text, _)) => spells(@words, @position, text)) else return false
-  if idiom is :sea and @key(-1) == "the" { return false }  // as in "the Rowing Club"
+
+  // As in "the Rowing Club" or "my rowing partner".
+  if idiom is :sea and (@key(-1) == "the" or text == "rowing" and @is_name_unfinished()) {
+    return false
+  }
+
   match idiom {
     :sea => @phrase.is_at_sea = true
     :all_night => {
@@ -241,12 +328,15 @@ fn Parser.read_idiom(edit self) -> Bool {
       set_time(edit @phrase.from, dusk)
       set_time(edit @phrase.until, dawn)
     }
-    :nobody_else => @phrase.is_everyone = true
+    :nobody_else => {
+      @phrase.is_everyone = true
+      if edit @tail is some(tail) { tail.separator = none }
+    }
     // As in "only with Tom" or "with Tom only", but not "with Tom for only an hour".
     :only => if @key(1) == "with" or @is_naming and @key(1) is "" | "," { @says_only = true }
-    :company => @is_naming = true
+    :company => @start_names()
     // "Nobody but Tom" says who was there. "Everyone but Tom" says who wasn't.
-    :exception => if @phrase.is_everyone { @is_naming = true } else { fail Puzzle.hedged }
+    :exception => if @phrase.is_everyone { @start_names() } else { fail Puzzle.hedged }
     :hedge => fail Puzzle.hedged
     :filler => {}
   }
@@ -277,16 +367,22 @@ fn Parser.read_harbor(edit self) -> Bool {
 
 fn Parser.read_plain_word(edit self) {
   word = @words[@position]
-  follows_only = @key(-1) is "only" | "just"
-  @position += 1
-  if @is_naming and word.key is "and" | "," | "-" { return @end_name() }
-  if @is_naming and (is_preposition(word.key) or starts_activity(word.key)) {
-    @end_name()
-    @is_naming = false
+  is_description = is_pastime(word.key) and @is_name_unfinished()  // as in "the dancing master"
+  if @is_naming and (is_preposition(word.key) or starts_activity(word.key)) and not is_description {
+    @start_tail()
   }
 
-  if @is_naming and follows_only { @says_only = true }
-  if @is_naming { @name.push(word) } else if word.key is not ("," | "-") { @setting.push(word) }
+  if not @is_naming {
+    @extend_tail()
+    if word.key is not ("," | "-") { @setting.push(word) }
+  } else if is_separator(word.key) {
+    @end_name()
+  } else {
+    if @key(-1) is "only" | "just" { @says_only = true }
+    @name.push(word)
+  }
+
+  @position += 1
 }
 
 // Returns the setting without the small words that joined it to the rest of the phrase.
@@ -309,17 +405,20 @@ fn without_address(words: [Word]) -> List<Word> {
   kept
 }
 
-fn read_phrase(text: Str, expects_names: Bool) -> Phrase {
-  var parser = Parser { words: without_address(split(text)), is_naming: expects_names }
+fn read_phrase(text: Str, expects_names: Bool, shows_setting: Bool) -> Phrase {
+  words = without_address(split(text))
+  var parser = Parser { words, is_naming: expects_names, shows_setting }
   while parser.position < parser.words.size {
     if parser.read_time() or parser.read_duration() or parser.read_idiom() or parser.read_harbor() {
       parser.end_name()
+      if edit parser.tail is some(tail) { tail.is_in_place = false }
     } else {
       parser.read_plain_word()
     }
   }
 
   parser.end_name()
+  parser.end_tail()
   var phrase = take parser.phrase
   phrase.setting = trimmed(parser.setting)
   if parser.says_only and not phrase.names.is_empty() { phrase.is_everyone = true }
@@ -336,24 +435,24 @@ fn read_phrase(text: Str, expects_names: Bool) -> Phrase {
   phrase
 }
 
-fn has_stray_words(name: Str) -> Bool {
+fn is_no_name(name: Str) -> Bool {
   words = split(name)
   name.chars.any(unicode.is_digit)
+    or words.all(word => is_determiner(word.key))
     or words.last()?.key == "sir"
     or words.any(word => is_remark(word.key))
 }
 
 fn reads_back(name: Str) -> Bool {
-  phrase = read_phrase(name, expects_names: true) catch _ { return false }
+  phrase = read_phrase(name, expects_names: true, shows_setting: false) catch _ { return false }
   phrase == Phrase { names: [name] }
 }
 
 // If `expects_names`, words are taken for people's names until one says otherwise.
-pub fn parse(text: Str, expects_names: Bool) -> Phrase {
-  phrase = read_phrase(text, expects_names)
-  if phrase.names.first_where(name => has_stray_words(name)) is some(words) {
-    fail NotAName { words }
-  }
+// `shows_setting` is whether the phrase's setting will be in the preview, and not just dropped.
+pub fn parse(text: Str, expects_names: Bool, shows_setting: Bool = true) -> Phrase {
+  phrase = read_phrase(text, expects_names, shows_setting)
+  if phrase.names.first_where(name => is_no_name(name)) is some(words) { fail NotAName { words } }
 
   // The player may have to give a name again, so he takes none that he'd read differently then.
   if not phrase.names.all(name => reads_back(name)) { fail Puzzle.unclear_name }
