@@ -977,3 +977,37 @@ test "a place that the preview shows can have an and in it, after a name" {
   expect desk.last_statement().map(sentence)
     == "I was at Culver (the Fox and Hounds) from 1:45am until 2:00am, with Tom."
 }
+
+test "a plain time is read, whatever comes after it" {
+  (answer, written) = each(
+    ("Culver from 12 midnight till 2 with Tom", "Culver from 12:00am until 2:00am"),
+    ("Culver until 2 in the morning with Tom", "Culver from 1:45am until 2:00am"),
+    ("Culver until half-past two with Tom", "Culver from 1:45am until 2:30am"),
+    (
+      "Culver until 2 waiting for Silas with Tom",
+      "Culver (waiting for Silas) from 1:45am until 2:00am",
+    ),
+    (
+      "the Three Tuns in Culver until 2 with Tom",
+      "Culver (the Three Tuns) from 1:45am until 2:00am",
+    ),
+  )
+  expect Desk.after([answer]).last_statement().map(sentence) == "I was at {written}, with Tom."
+}
+
+test "a stay by yourself keeps its end" {
+  desk = Desk.with_either([opening()[0], "the inn until 11 by myself"])
+  expect desk.last_statement().map(sentence)
+    == "I was at Brackby (the inn) from 10:45pm until 11:00pm, alone."
+}
+
+test "quarter till two is 1:45" {
+  desk = Desk.with_either(["Culver", "quarter till two", "Tom"])
+  expect desk.last_statement().map(sentence)
+    == "I was at Culver at 1:45am, with Tom and nobody else."
+}
+
+test "when you left isn't taken for when you came" {
+  var desk = Desk.inspected(opening_answers + ["Brackby"])
+  expect desk.objection_to("I left at 12:05").contains(squeezed("when you left"))
+}
