@@ -223,3 +223,118 @@ test "time at sea isn't a stay, so it has no limit" {
   expect after(Draft { ..scene(), longest_stay: 60 }, ["at sea until 2"])
     == "I was at sea from 11:00pm until 2:00am."
 }
+
+// Returns the statement after this answer to a question that takes any stay, unless he objects.
+fn told(answer: Str, blank: Blank = :place) -> Draft? {
+  Draft { wants: [blank, :time] }.with_answer(answer, []) catch _ { none }
+}
+
+// What may follow a time, and the made-up place that it gives.
+const after_a_time: List<(Text, Text?)> = [
+  ("", none),
+  ("by myself", none),
+  ("I think", none),
+  ("only with Tom", none),
+  ("waiting for Silas", "waiting for Silas"),
+  ("playing cards", "playing cards"),
+  ("the inn", "the inn"),
+  ("at the Three Tuns", "the Three Tuns"),
+  ("in the Morning Star", "in the Morning Star"),
+]
+
+test "a time after from, until or till is that time, and is no part of the place" {
+  marker = each("from", "until", "till", "til")
+  for (time, meant) in [
+    ("2", "2:00am"),
+    ("eleven", "11:00pm"),
+    ("1130", "11:30pm"),
+    ("midnight", "12:00am"),
+    ("dawn", "5:00am"),
+    ("12 midnight", "12:00am"),
+    ("twelve o'clock midnight", "12:00am"),
+    ("2 in the morning", "2:00am"),
+    ("2:30am in the morning", "2:30am"),
+    ("half past twelve in the morning", "12:30am"),
+    ("10 in the evening", "10:00pm"),
+    ("11 at night", "11:00pm"),
+    ("half-past two", "2:30am"),
+    ("a quarter-past 11", "11:15pm"),
+    ("ten-past one", "1:10am"),
+    ("quarter till two", "1:45am"),
+    ("a quarter until midnight", "11:45pm"),
+    ("twenty-five till 2", "1:35am"),
+  ] {
+    for (rest, setting) in after_a_time {
+      answer = "Culver {marker} {time} {rest}"
+      draft = told(answer) else panic("he objects to {answer}")
+      expect (answer, draft.span.map(wording.when), draft.setting)
+        == (answer, "at {meant}", setting)
+    }
+  }
+}
+
+test "any other number after from, until or till is read rightly, or he objects" {
+  (lead, blank) = each(("Culver", Blank.place), ("with Tom", Blank.place), ("Tom", Blank.company))
+  for (time, meant) in [
+    ("2", "2:00am"),
+    ("2 in the morning", "2:00am"),
+    ("two-thirty", "2:30am"),
+    ("two oh five", "2:05am"),
+    ("2h30", "2:30am"),
+    ("2:30:00", "2:30am"),
+    ("half-past-two", "2:30am"),
+    ("quarter-to two", "1:45am"),
+    ("ten of two", "1:50am"),
+    ("٢", "2:00am"),
+    ("2ish", "no time"),
+    ("elevenish", "no time"),
+    ("ten-eleven", "no time"),
+    ("ten past", "no time"),
+    ("half past", "no time"),
+    ("twenty-five", "no time"),
+    ("a hundred", "no time"),
+    ("one thousand", "no time"),
+    ("99999", "no time"),
+    ("12 noon", "no time"),
+    ("11 midnight", "no time"),
+    ("11 in the morning", "no time"),
+    ("2 in the afternoon", "no time"),
+    ("2 p m", "no time"),
+  ] {
+    for marker in ["from", "until", "till"] {
+      for (rest, setting) in after_a_time {
+        answer = "{lead} {marker} {time} {rest}"
+        draft = told(answer, blank) else continue
+        expect (answer, draft.span.map(wording.when)) == (answer, "at {meant}")
+        expect draft.setting is none or draft.setting == setting
+        expect draft.company.names.all(name => name == "Tom")
+      }
+    }
+  }
+}
+
+test "a place keeps a number or a quarter that isn't a time" {
+  setting = each("the French Quarter", "the old quarter", "pier 5", "a letter from Dawn Smith")
+  expect after(scene(), ["{setting} {each("until", "till")} 12", "Culver", "alone"])
+    == "I was at Culver ({setting}) from 11:00pm until 12:00am, alone."
+}
+
+test "when you left is never written as when you came, nor the other way round" {
+  for time in ["12:05", "at 12:05", "at five past twelve"] {
+    for left in [
+      "I left", "Left there", "I left the inn", "we departed", "I went home", "I set off",
+    ] {
+      expect not after(hole(), ["Brackby", "{left} {time}", "1", "Ann"]).contains("from 12:05am")
+      expect not after(hole(), ["Brackby for an hour, {left} {time}", "Ann"])
+        .contains("from 12:05am")
+      expect after(hole(), ["Brackby from 11:30", "{left} {time}", "Ann"]).contains("until 12:05am")
+    }
+
+    for came in ["I came", "Arrived", "I came to the inn", "we landed"] {
+      expect not after(hole(), ["Brackby from 11:30", "{came} {time}", "Ann"])
+        .contains("until 12:05am")
+      expect not after(scene(), ["Brackby", "{came} {time}", "Ann"]).contains("until 12:05am")
+      expect after(hole(), ["Brackby", "{came} {time}", "1", "Ann"]).contains("from 12:05am")
+    }
+  }
+}
