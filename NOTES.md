@@ -76,6 +76,16 @@ All but rules 9 and 10 hold for both the officer and the Inspector.
 - The first question needs a harbor and a witness.
 - He objects to denials, hedges and vague times, such as "around 11", and doesn't guess at them.
   He knows them by lists of words, so an unusual one can get past him, and shows in the preview.
+- Words such as "in the morning" or "at night" belong to the time before them, and he objects if they
+  don't fit it. With capitals, as in "until 2 in the Morning Star", they're a place.
+- "Midnight", "dawn" and "dusk" after "from", "until" or "till" are times too, unless a capital could
+  make them part of a name, as in "from Dawn Smith".
+- "Quarter till two" is 1:45am, but "ten till two" is a stretch of time. "The old quarter till two" is a
+  place and its end if the preview would show the place, and otherwise he objects.
+- Once you've named someone, he objects to a name straight after a start or an end, as in "with Tom until
+  2 waiting for Silas".
+- He objects to "I left at 12:05" where he'd take it for when you came, and to "I came at 11:05" where
+  he'd take it for when you left.
 - He also objects to a length of time that he can only partly read, such as "1.5 hours".
 - A length of time with an end and no start counts back from the end. Times that disagree are refused.
 - "But" only follows "nobody" or "alone". "I think" is let pass, and isn't taken for a hedge.

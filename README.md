@@ -37,6 +37,7 @@ so he goes by these lists:
   though `the dancing master` is a name. If the list could go on in the words that he'd cut off, as in
   `my brother in law and Tom`, he objects and quotes them. He lets a place after "at" pass if the preview
   shows it, as in `Culver with Tom at the Fox and Hounds`. Any other words make a name.
+- A number straight after "from", "until" or "till" is a time, which he reads or objects to.
 - He objects to a harbor straight after "to", "for", "left" or "leaving", unless you were at sea.
 
 Other wording can be misread. The preview shows it, so read that before you press Enter.
@@ -44,6 +45,10 @@ Other wording can be misread. The preview shows it, so read that before you pres
 - `Tom obviously` is someone called Tom Obviously, and `I had quit Culver` puts you at Culver.
 - The last name in a list can be cut short. `my brother in law` is your brother, `the old dancing master`
   is "the old", and `Tom, Singing Sam` is just Tom. `Culver with my man at arms and Tom` makes up a place.
+- After any other word, a lone number can become part of a place, as in `since 11 by myself` or
+  `from 11 to 12 by myself`. Write `11:00` or `11pm` to be sure. `10 to 2` is from 10:00pm until 2:00am.
+- He knows only the usual words for coming and leaving, so if he asks when you came, `I fled at 12:05`
+  is when you came.
 
 An accusation or an ending stays until you press Ctrl-N for a new night, Ctrl-R to retry this one,
 Ctrl-Q to quit, or Ctrl-X where it's offered. On the ending, the arrows scroll your story, and Space
@@ -134,7 +139,7 @@ showing anything on the screen, are only tested. The proofs don't rule out a cra
   are two people. Which names he knows, which spellings are one name, and whom part of a name means
   are only tested.
 - Once he has recognized a start, an end, a length or a minute in an answer, he keeps it or objects.
-  He may not recognize one, as in `from 12 midnight`, so read the preview. Which times he accepts is
+  He may not recognize one, as in `since 11 by myself`, so read the preview. Which times he accepts is
   only tested.
 
 ## What's checked as you play
@@ -150,6 +155,8 @@ showing anything on the screen, are only tested. The proofs don't rule out a cra
 - That a name means the same person when it's typed back in any form that he shows, alone or in a
   list in any order.
 - That he takes a list of names whole or objects, and that its order doesn't change who is in it.
+- That a number after "from", "until" or "till" is read as that time or refused, and that "I left at"
+  isn't taken for when you came.
 - That no text which you type or paste leaves an accusation or an ending.
 - That Ctrl-X is offered and works on the screen, and that his later questions, your chart and the
   ending leave out a struck answer. Its people and its made-up place stay if a later answer has them.

@@ -95,6 +95,11 @@ test "two names aren't read as a time when they're listed together" {
   expect cast_after(["One", "a half hours"]) == ["One"]
 }
 
+test "a name can end in half or quarter, though an end comes straight after it" {
+  name = each("my better half", "O'dea Since Half", "Quarter", "a quarter", "Aunt Past Quarter")
+  expect heard("with {name} until 2") == [name]
+}
+
 test "a time doesn't become part of a name" {
   expect heard("Tom until 2 drinking rum") == ["Tom"]
   expect heard(each("Tom since 10 only", "Tom since ten only")) is none

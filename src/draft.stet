@@ -183,6 +183,19 @@ fn Draft.take_company(edit self, said: Phrase, is_asked: Bool, known: [Text]) {
   }
 }
 
+// A time with no "from" or "until" answers what he asked, or starts a length. He objects if the
+// words around it say that it's the other end of the stay.
+fn check_bare_time(said: Phrase, blank: Blank) {
+  if said.at is none or said.from is not none or said.until is not none { return }
+  if blank is :start or said.duration is not none {
+    if said.speaks_of_leaving() {
+      fail Objection { reply: "That's when you left. When did you come?" }
+    }
+  } else if blank is :end and said.speaks_of_coming() {
+    fail Objection { reply: "That's when you came. Until when did you stay?" }
+  }
+}
+
 fn Draft.take_answer(edit self, text: Str, blank: Blank, known: [Text]) {
   if blank is :agreement {
     @agrees = agreement(text)
@@ -193,6 +206,7 @@ fn Draft.take_answer(edit self, text: Str, blank: Blank, known: [Text]) {
   takes_setting = @setting is none and blank is :place | :setting
   said = parse(text, expects_names: asks_names, shows_setting: takes_setting)
   @take_place(said)
+  check_bare_time(said, blank)
   if @hole is none { @take_times(said, blank) } else { @take_times_in_hole(said, blank) }
   if @subject is none { @take_company(said, asks_names, known) }
   if takes_setting { @setting = said.setting }

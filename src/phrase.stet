@@ -1,10 +1,13 @@
 // Picks the place, the times and the companions out of a short phrase.
 import unicode
 import ./chart { Harbor }
-import ./spoken_time { blurs, duration_at, is_part_of_length, runs_on, time_at }
+import ./spoken_time {
+  blurs, duration_at, is_part_of_length, is_part_of_time, is_until, runs_on, starts_number, time_at,
+  with_part_of_day,
+}
 import ./times { Minute, dawn, dusk }
 import ./wording { capitalized }
-import ./words { Word, key_at, spells, split }
+import ./words { Word, is_capitalized_at, key_at, spells, split }
 
 // `setting` is whatever else was said of the place, such as "the Drowned Rat". `at` is a time that
 // came with no word for a start or an end.
@@ -18,6 +21,27 @@ pub data Phrase {
   duration: Int? = none,
   names: List<Text> = [],
   is_everyone: Bool = false,
+}
+
+// Returns whether the setting has one of these verbs, and not just a name like "the Left Bank".
+fn Phrase.has_verb(self, verbs: [Str]) -> Bool {
+  words = split(@setting else "")
+  for at in 0..words.size {
+    if key_at(words, at - 1) != "the" and verbs.any(verb => spells(words, at, verb)) { return true }
+  }
+
+  false
+}
+
+pub fn Phrase.speaks_of_coming(self) -> Bool {
+  @has_verb(["came", "arrived", "arriving", "landed", "reached", "got"])
+}
+
+pub fn Phrase.speaks_of_leaving(self) -> Bool {
+  @has_verb([
+    "left", "leaving", "departed", "went home", "went away", "went off", "set off", "set out",
+    "rowed off", "rowed away",
+  ])
 }
 
 // Why the officer won't guess at what a phrase means.
@@ -173,6 +197,7 @@ type Parser {
   name: List<Word> = [],
   setting: List<Word> = [],
   tail: Tail? = none,
+  time_end: Int? = none,  // The position after the last time that "from" or "until" brought.
   says_only: Bool = false,
   says_ashore: Bool = false,  // A harbor was given as a place, and not as part of a crossing.
   says_coming_or_going: Bool = false,
@@ -275,25 +300,58 @@ fn set_time(edit slot: Minute?, value: Int) {
   slot = Minute.of(value) else fail Puzzle.outside_night
 }
 
+// Returns whether "quarter till two" ends a name here, as in "the old quarter till two". Only the
+// preview can settle that, so he objects if it wouldn't show the name.
+fn Parser.is_quarter_a_name(self, is_marked: Bool) -> Bool {
+  if @is_naming {
+    if @name.is_empty() and @words[@position].typed == "quarter" { fail Puzzle.inexact }
+    return not ends_name(@key())
+  }
+
+  if is_marked or @key() == "a" or @is_between_parts() { return false }
+  if not @shows_setting { fail Puzzle.inexact }
+  true
+}
+
 fn Parser.read_time(edit self) -> Bool {
   marker = @key()
   is_start = marker is "from" | "since" | "between"
-  is_end = marker is "until" | "till" | "til" | "to" | "-"
+  is_end = is_until(marker)
+    or marker is "to" | "-"
     or marker == "and" and @says_between and @phrase.until is none
   is_vague = marker is "before" | "after" | "by" or blurs(@words, @position)
   is_marked = is_start or is_end or is_vague or marker == "at"
 
-  reading = time_at(@words, if is_marked { @position + 1 } else { @position }) else return false
-  next = key_at(@words, reading.end)
+  start = if is_marked { @position + 1 } else { @position }
+
+  // After these words, a number is always a time, and so is "dawn", though "Dawn" may not be.
+  promises_time = marker == "from" or is_until(marker)
+  is_number = starts_number(@words, start)
+  is_sure = promises_time and (is_number or not is_capitalized_at(@words, start))
+  bare = time_at(@words, start) else {
+    if is_sure and is_number and duration_at(@words, start) is none { fail Puzzle.inexact }
+    return false
+  }
+
+  counts_back = @words[start..bare.end].any(word => is_until(word.key))
+  if counts_back and @is_quarter_a_name(is_marked) { return false }
+
+  next = key_at(@words, bare.end)
   stands_alone =
     (is_marked or @is_between_parts()) and (ends_name(next) or @is_naming and starts_activity(next))
-  if reading.may_be_name and not stands_alone { return false }
+  if bare.may_be_name and not stands_alone {
+    if not is_sure { return false }
+    if is_part_of_time(@words, bare.end) { fail Puzzle.inexact }
+  }
+
   if is_vague { fail Puzzle.vague }
+  reading = with_part_of_day(@words, bare)
   if runs_on(@words, reading.end) { fail Puzzle.inexact }
   if marker == "between" { @says_between = true }
 
   edit slot = if is_start { @phrase.from } else if is_end { @phrase.until } else { @phrase.at }
   set_time(edit slot, reading.value)
+  if promises_time { @time_end = reading.end }
   @position = reading.end
   true
 }
@@ -378,6 +436,8 @@ fn Parser.read_plain_word(edit self) {
   } else if is_separator(word.key) {
     @end_name()
   } else {
+    // "Waiting" isn't a second person in "Tom until 2 waiting for Silas".
+    if @position == @time_end and not @phrase.names.is_empty() { fail Puzzle.unclear_name }
     if @key(-1) is "only" | "just" { @says_only = true }
     @name.push(word)
   }

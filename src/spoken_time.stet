@@ -1,10 +1,16 @@
 // Reads times and lengths of time as people say them, such as "half past one" or "for an hour".
+import unicode
 import ./times { dawn, dusk }
-import ./words { Word, key_at, spells }
+import ./words { Word, is_capitalized_at, key_at, spells }
 
 // `value` was read from the words before `end`. `may_be_name` is for a lone word that could as
 // well be part of a name, as in "the Three Tuns" or "Dawn".
 pub data Reading { value: Int, end: Int, may_be_name: Bool = false }
+
+const midnight = 180
+
+// The value of a time that no clock shows, or that contradicts itself. It's outside the night.
+const no_time = 24 * 60
 
 const number_words: List<Text> = [
   "zero", "one", "two", "three", "four", "five", "six", "seven", "eight", "nine", "ten", "eleven",
@@ -39,14 +45,26 @@ fn number(words: [Word], at: Int) -> Reading? {
   if joined is none { Reading { value, end: at + 1 } } else { none }
 }
 
+// Returns whether a number begins here, even one that he can't read, such as "2ish" or "a hundred".
+pub fn starts_number(words: [Word], at: Int) -> Bool {
+  first = key_at(words, at).cut('-').0.trim_suffix("ish")
+  first.chars.first() is some(char) and unicode.is_digit(char)
+    or number_named(first) is not none
+    or is_fraction_or_round(if first == "a" { key_at(words, at + 1).cut('-').0 } else { first })
+}
+
+fn is_fraction_or_round(key: Str) -> Bool { key is "half" | "quarter" | "hundred" | "thousand" }
+
+pub fn is_until(key: Str) -> Bool { key is "until" | "till" | "til" }
+
 fn is_minutes_word(key: Str) -> Bool { key is "minutes" | "minute" | "mins" | "min" }
 
 fn is_hours_word(key: Str) -> Bool { key is "hours" | "hour" }
 
 // Returns minutes since dusk, counting on through the next day. Without "am" or "pm", an hour is
-// the one that falls in the night. A time that no clock shows comes out as later than dawn.
+// the one that falls in the night.
 fn since_dusk(hour: Int, minute: Int, suffix: Str) -> Int {
-  if hour > 24 or minute > 59 { return dawn + 1 }
+  if hour > 24 or minute > 59 { return no_time }
   hour_of_day = match suffix {
     "am" if hour == 12 => 0
     "pm" if hour < 12 => hour + 12
@@ -57,12 +75,12 @@ fn since_dusk(hour: Int, minute: Int, suffix: Str) -> Int {
   (hour_of_day - 21).floor_mod(24) * 60 + minute
 }
 
-// Reads "11", "11:30pm", "2330", "eleven thirty", "one o'clock" or "midnight".
+// Reads "11", "11:30pm", "2330", "eleven thirty", "one o'clock", "midnight" or "12 midnight".
 fn clock_reading(words: [Word], at: Int) -> Reading? {
   key = key_at(words, at)
   match key {
     "dusk" => return Reading { value: dusk, end: at + 1, may_be_name: true }
-    "midnight" => return Reading { value: since_dusk(12, 0, ""), end: at + 1, may_be_name: true }
+    "midnight" => return Reading { value: midnight, end: at + 1, may_be_name: true }
     "dawn" => return Reading { value: dawn, end: at + 1, may_be_name: true }
     else => {}
   }
@@ -73,7 +91,7 @@ fn clock_reading(words: [Word], at: Int) -> Reading? {
     (hour, minute) = (try digits(hours), try digits(minutes))
 
     // No clock shows "11.5", which might mean 11:05, 11:30 or 11:50.
-    if minutes.size != 2 { return Reading { value: dawn + 1, end } }
+    if minutes.size != 2 { return Reading { value: no_time, end } }
   } else if bare.size > 2 and digits(bare) is some(both) {
     (hour, minute) = (both / 100, both % 100)
   } else {
@@ -86,17 +104,33 @@ fn clock_reading(words: [Word], at: Int) -> Reading? {
     (suffix, end) = (key_at(words, end), end + 1)
   }
 
-  may_be_name = end == at + 1 and suffix == "" and not key.has(':')
-  Reading { value: since_dusk(hour, minute, suffix), end, may_be_name }
+  value = since_dusk(hour, minute, suffix)
+  match key_at(words, end) {
+    "midnight" if value == midnight => Reading { value, end: end + 1 }
+    "midnight" | "noon" | "midday" => Reading { value: no_time, end: end + 1 }
+    else => Reading { value, end, may_be_name: end == at + 1 and suffix == "" and not key.has(':') }
+  }
 }
 
-// Reads "half past one", "a quarter to two", "ten past 11" or "half eleven".
+fn minutes_named(key: Str) -> Int? {
+  match key {
+    "half" => 30
+    "quarter" => 15
+    else => number_named(key)
+  }
+}
+
+// Reads "half past one", "a quarter to two", "ten-past 11", "quarter till two" or "half eleven".
 fn offset_reading(words: [Word], at: Int, may_start_range: Bool) -> Reading? {
   start = if key_at(words, at) == "a" { at + 1 } else { at }
-  offset = match key_at(words, start) {
-    "half" => Reading { value: 30, end: start + 1 }
-    "quarter" => Reading { value: 15, end: start + 1 }
-    else => try number(words, at)
+  if key_at(words, start).strip_suffix("-past") is some(minutes) {
+    return shifted(try clock_reading(words, start + 1), try minutes_named(minutes))
+  }
+
+  offset = if key_at(words, start) is "half" | "quarter" {
+    Reading { value: try minutes_named(key_at(words, start)), end: start + 1 }
+  } else {
+    try number(words, at)
   }
 
   says_minutes = is_minutes_word(key_at(words, offset.end))
@@ -113,17 +147,48 @@ fn offset_reading(words: [Word], at: Int, may_start_range: Bool) -> Reading? {
       if is_offset { shifted(hour, -offset.value) } else { none }
     }
     _ if key_at(words, start) == "half" => shifted(try clock_reading(words, link), 30)
+    // "Ten till two" is a range, and "20 minutes till two" is a length with an end.
+    key if is_until(key) and not says_minutes and clock_reading(words, start) is none =>
+      shifted(try clock_reading(words, link + 1), -offset.value)
     else => none
   }
 }
 
 fn shifted(hour: Reading, minutes: Int) -> Reading {
-  Reading { value: hour.value + minutes, end: hour.end }
+  Reading {
+    value: if hour.value == no_time { no_time } else { hour.value + minutes },
+    end: hour.end,
+  }
 }
 
 // Reads a time as minutes since dusk, which may be outside the night.
 pub fn time_at(words: [Word], at: Int) -> Reading? {
   offset_reading(words, at, key_at(words, at - 1) == "from") else clock_reading(words, at)
+}
+
+// Each has the first and last minutes of the night that it can describe.
+const parts_of_day: List<(Text, Int, Int)> = [
+  ("in the morning", midnight, dawn),
+  ("this morning", midnight, dawn),
+  ("in the afternoon", no_time, no_time),
+  ("in the evening", dusk, midnight),
+  ("in the night", dusk, dawn),
+  ("at night", dusk, dawn),
+  ("last night", dusk, dawn),
+]
+
+// Reads on through any words such as "in the morning" that follow a time.
+pub fn with_part_of_day(words: [Word], time: Reading) -> Reading {
+  (text, first, last) =
+    parts_of_day.first_where(((text, _, _)) => spells(words, time.end, text)) else return time
+  end = time.end + text.words().count()
+
+  // As in "until 2 in the Morning Star".
+  is_place = is_capitalized_at(words, end - 1)
+    and is_capitalized_at(words, end)
+    and not is_capitalized_at(words, time.end)
+  if is_place { return time }
+  Reading { value: if first <= time.value <= last { time.value } else { no_time }, end }
 }
 
 // Reads "20 minutes", "half an hour", "2 hours 10 minutes" or "an hour and a half", as minutes.
@@ -175,6 +240,14 @@ pub fn runs_on(words: [Word], end: Int) -> Bool {
       "ish", "at most", "at least", "at the latest", "at the earliest", "and a quarter",
       "and a half",
     ].any(ending => spells(words, end, ending))
+}
+
+// Returns whether the lone number before `end` is only part of a time, as in "two oh five".
+pub fn is_part_of_time(words: [Word], end: Int) -> Bool {
+  starts_number(words, end)
+    or key_at(words, end) is "past" | "oh" | "o"
+    or key_at(words, end) is "a" | "p" and key_at(words, end + 1) == "m"
+    or key_at(words, end) is "of" | "before" | "after" and time_at(words, end + 1) is not none
 }
 
 // Returns whether the length that was read from `at` up to `end` is only part of what was said, as

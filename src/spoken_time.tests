@@ -45,6 +45,7 @@ test "a time outside the night isn't moved into it" {
   expect time_of(
     each("8:59", "5:01", "11am", "1pm", "12pm", "25:00", "1:60", "five to nine", "9999")
   ) == "outside"
+  expect time_of(each("ten to 25:00", "quarter to 12 noon", "quarter till 11.5")) == "outside"
 }
 
 test "ranges and names aren't single times" {

@@ -58,6 +58,10 @@ pub fn spells(words: [Word], at: Int, phrase: Str) -> Bool {
   true
 }
 
+pub fn is_capitalized_at(words: [Word], at: Int) -> Bool {
+  words.get(at) is some(word) and word.typed.chars.first() is some(char) and unicode.is_upper(char)
+}
+
 fn keys(text: Str) -> Text { split(text).map(word => word.key).join("|") }
 
 expect keys("  At Culver, with Mrs. O’Dea & One-Eyed Pete!")
