@@ -1011,3 +1011,19 @@ test "when you left isn't taken for when you came" {
   var desk = Desk.inspected(opening_answers + ["Brackby"])
   expect desk.objection_to("I left at 12:05").contains(squeezed("when you left"))
 }
+
+test "1 hr 30 mins is 90 minutes, which hides no clash and is over the Inspector's limit" {
+  length: Text = each("for 1 hr 30 mins", "for 1 hour 30 mins")
+  expect Desk.after(["Culver"]).preview_of(length).contains(squeezed("from 1:45am until 3:15am"))
+  expect Desk.after(["Culver", length, "Tom"]).app.game.stage is :accused(clash)
+    and clash.earlier.fact.harbor() == :dunlin
+  expect Desk.inspected(["Culver"]).objection_to(length).contains(squeezed("That's 90 minutes."))
+}
+
+test "2 hrs 15 minutes isn't 15 minutes" {
+  expect Desk.after(["Culver"]).preview_of("for 2 hrs 15 minutes").contains("until4:00am")
+}
+
+test "1 hour 30mins isn't an hour" {
+  expect Desk.with_either(["Culver"]).objection_to("for 1 hour 30mins").contains("Beexact")
+}
