@@ -338,3 +338,87 @@ test "when you left is never written as when you came, nor the other way round" 
     }
   }
 }
+
+// Returns whether he objects to this length, or leaves the end blank, or takes all of its minutes.
+fn is_never_cut(length: Str, minutes: Int?) -> Bool {
+  from_nine = Draft.about(0, [:place, :end])
+  ["for {length}", "{length}", "with Tom for {length}", "for {length} with Tom"].all(answer => {
+    [from_nine, Draft { ..from_nine, place: :harbor(:culver) }].all(asked => {
+      draft = asked.with_answer(answer, []) catch _ { return true }
+      not draft.has_end or draft.span?.until == minutes
+    })
+  })
+}
+
+test "hours and minutes are taken together or not at all, however each is spelled" {
+  set_time_limit(120s)
+  hours: List<(Text, Int?)> = [
+    ("1 hour", 60),
+    ("two hrs", 120),
+    ("an hr", 60),
+    ("1hr", 60),
+    ("2hours", 120),
+    ("1h", 60),
+    ("1 h", 60),
+    ("one-hour", 60),
+    ("hour", 60),
+    ("1 huor", 60),
+    ("an huor", 60),
+    ("a couple of hours", 120),
+    ("SEVERAL HOURS", none),
+  ]
+  minutes: List<(Text, Int?)> = [
+    ("30 minutes", 30),
+    ("ten mins", 10),
+    ("30mins", 30),
+    ("30m", 30),
+    ("30 m", 30),
+    ("30mns", 30),
+    ("10", 10),
+    ("half", 30),
+    ("a quarter", 15),
+    ("1/2", 30),
+    ("½", 30),
+    ("a bit", none),
+    ("a few minutes", none),
+  ]
+  for (first, first_value) in hours {
+    for (second, second_value) in minutes {
+      total = if (first_value, second_value) is (some(a), some(b)) { some(a + b) } else { none }
+      for link in [" ", " and ", ", ", " plus ", " - "] {
+        length = "{first}{link}{second}"
+        expect (length, is_never_cut(length, total)) == (length, true)
+      }
+    }
+  }
+}
+
+test "no other piece of a length passes for the length, or for the end" {
+  (length, minutes) = each(
+    ("½ an hour", 30),
+    ("1/2 an hour", 30),
+    ("two and half hours", 150),
+    ("2 and three quarter hours", 165),
+    ("1,5 hours", 90),
+    ("an hour less a quarter", 45),
+    ("1h30 and 10 minutes", 100),
+  )
+  expect is_never_cut(length, minutes)
+}
+
+test "a length is still read beside a time, or a name that has a number or a unit in it" {
+  answer = each(
+    "the Three Tuns 20 minutes",
+    "the three tuns for 20 minutes",
+    "pier 3 for 20 minutes",
+    "for 20 minutes at pier 3",
+    "the Happy Hour for 20 minutes",
+    "for 20 minutes, Three Tuns",
+    "with Min and Mr H for 20 minutes",
+    "from 11:00 20 minutes",
+    "from 11 pm, 20 minutes",
+    "for 20 minutes, 11:00",
+    "for 20 minutes and a drink",
+  )
+  expect scene().with_answer(answer, []).span == Span { from: 120, until: 140 }
+}
