@@ -30,6 +30,7 @@ Changing your story clashes with an older rule in three cases. Is each settled a
 11. A struck answer is never used against me.
 12. I strike out one answer at most in an interview, and never his evidence, my oath or my alibi.
 13. If I name the same people twice, in any order, he never arrests me over the order.
+14. He objects to a length of time that he can only partly read.
 
 All but rules 9 and 10 hold for both the officer and the Inspector.
 
@@ -86,7 +87,9 @@ All but rules 9 and 10 hold for both the officer and the Inspector.
   2 waiting for Silas".
 - He objects to "I left at 12:05" where he'd take it for when you came, and to "I came at 11:05" where
   he'd take it for when you left.
-- He also objects to a length of time that he can only partly read, such as "1.5 hours".
+- A length is only partly read if a number that he hasn't read adjoins it, or a unit that he hasn't read
+  is anywhere in the answer, as in "1.5 hours" or "1 hour 30mins". A capital makes either a name, as in
+  "the Happy Hour". A number straight after "for" is never a time of day.
 - A length of time with an end and no start counts back from the end. Times that disagree are refused.
 - "But" only follows "nobody" or "alone". "I think" is let pass, and isn't taken for a hedge.
 - A yes-or-no question takes only a yes or a no. He objects to "no, I was at Dunlin".

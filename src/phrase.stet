@@ -2,8 +2,8 @@
 import unicode
 import ./chart { Harbor }
 import ./spoken_time {
-  blurs, duration_at, is_part_of_length, is_part_of_time, is_until, runs_on, starts_number, time_at,
-  with_part_of_day,
+  blurs, duration_at, has_unit, is_part_of_length, is_part_of_time, is_until, runs_on,
+  starts_number, time_at, with_part_of_day,
 }
 import ./times { Minute, dawn, dusk }
 import ./wording { capitalized }
@@ -201,7 +201,9 @@ type Parser {
   says_only: Bool = false,
   says_ashore: Bool = false,  // A harbor was given as a place, and not as part of a crossing.
   says_coming_or_going: Bool = false,
-  says_between: Bool = false,  // A time has come after "between", so "and" can bring its end.
+  says_unread_unit: Bool = false,  // A word such as "30mins" went to a name or to the setting.
+  says_loose_time: Bool = false,   // A time came with no word before it to say that it's a time.
+  says_between: Bool = false,      // A time has come after "between", so "and" can bring its end.
 }
 
 fn Parser.key(self, offset: Int = 0) -> Str { key_at(@words, @position + offset) }
@@ -314,7 +316,7 @@ fn Parser.is_quarter_a_name(self, is_marked: Bool) -> Bool {
 }
 
 fn Parser.read_time(edit self) -> Bool {
-  marker = @key()
+  marker = copy @key()
   is_start = marker is "from" | "since" | "between"
   is_end = is_until(marker)
     or marker is "to" | "-"
@@ -347,6 +349,8 @@ fn Parser.read_time(edit self) -> Bool {
   if is_vague { fail Puzzle.vague }
   reading = with_part_of_day(@words, bare)
   if runs_on(@words, reading.end) { fail Puzzle.inexact }
+  if not is_marked and is_number and @key(-1) == "for" { fail Puzzle.inexact }  // "for 1,5 hours"
+  if not is_marked or marker == "-" { @says_loose_time = true }
   if marker == "between" { @says_between = true }
 
   edit slot = if is_start { @phrase.from } else if is_end { @phrase.until } else { @phrase.at }
@@ -425,6 +429,7 @@ fn Parser.read_harbor(edit self) -> Bool {
 
 fn Parser.read_plain_word(edit self) {
   word = @words[@position]
+  if has_unit(@words, @position) { @says_unread_unit = true }
   is_description = is_pastime(word.key) and @is_name_unfinished()  // as in "the dancing master"
   if @is_naming and (is_preposition(word.key) or starts_activity(word.key)) and not is_description {
     @start_tail()
@@ -482,6 +487,11 @@ fn read_phrase(text: Str, expects_names: Bool, shows_setting: Bool) -> Phrase {
   var phrase = take parser.phrase
   phrase.setting = trimmed(parser.setting)
   if parser.says_only and not phrase.names.is_empty() { phrase.is_everyone = true }
+
+  // What he did read may be the rest of that length, as in "1h 30 mins" or "2 and a bit hours".
+  if parser.says_unread_unit and (phrase.duration is not none or parser.says_loose_time) {
+    fail Puzzle.inexact
+  }
 
   if phrase.is_at_sea and parser.says_ashore { fail Puzzle.sea_and_harbor }
 

@@ -48,7 +48,7 @@ fn number(words: [Word], at: Int) -> Reading? {
 // Returns whether a number begins here, even one that he can't read, such as "2ish" or "a hundred".
 pub fn starts_number(words: [Word], at: Int) -> Bool {
   first = key_at(words, at).cut('-').0.trim_suffix("ish")
-  first.chars.first() is some(char) and unicode.is_digit(char)
+  first.chars.first() is some(char) and (unicode.is_digit(char) or char is '¼'..='¾')
     or number_named(first) is not none
     or is_fraction_or_round(if first == "a" { key_at(words, at + 1).cut('-').0 } else { first })
 }
@@ -59,7 +59,7 @@ pub fn is_until(key: Str) -> Bool { key is "until" | "till" | "til" }
 
 fn is_minutes_word(key: Str) -> Bool { key is "minutes" | "minute" | "mins" | "min" }
 
-fn is_hours_word(key: Str) -> Bool { key is "hours" | "hour" }
+fn is_hours_word(key: Str) -> Bool { key is "hours" | "hour" | "hrs" | "hr" }
 
 // Returns minutes since dusk, counting on through the next day. Without "am" or "pm", an hour is
 // the one that falls in the night.
@@ -250,6 +250,52 @@ pub fn is_part_of_time(words: [Word], end: Int) -> Bool {
     or key_at(words, end) is "of" | "before" | "after" and time_at(words, end + 1) is not none
 }
 
+const beside_a_unit = ascii_set("0123456789-")
+const letters_of_hours = ascii_set("hours")
+
+// Returns whether this word has a unit of time in it, as "hours", "30mins" and "1h30" do. After a
+// number, so has any slip for "hours". "The Happy Hour" and "Min" are names.
+pub fn has_unit(words: [Word], at: Int) -> Bool {
+  word = words.get(at) else return false
+  if is_capitalized_at(words, at) and word.typed != word.typed.upper_ascii() { return false }
+  is_counted =
+    starts_number(words, at) or key_at(words, at - 1) == "an" or number(words, at - 1) is not none
+  word.key.split_in(beside_a_unit).any(
+    part => is_hours_word(part)
+      or is_minutes_word(part)
+      or is_counted and (part == "m" or part.has('h') and part.trim_chars(letters_of_hours) == "")
+  )
+}
+
+fn joins_lengths(key: Str) -> Bool {
+  key is "and" | "," | "-" | "plus" | "minus" | "less" | "then" | "a" | "another"
+}
+
+// Returns whether an amount that he hasn't read comes just before `at`, such as "1/2" or "1 day
+// and".
+fn follows_amount(words: [Word], at: Int) -> Bool {
+  var last = at - 1
+  while joins_lengths(key_at(words, last)) { last -= 1 }
+  if starts_number(words, last) { return time_at(words, last) is none }
+
+  // Neither "the three tuns" nor "until 2 alone" is an amount, and "for" begins a new length.
+  count = number(words, last - 1) else return false
+  is_other = key_at(words, last - 2) is "the" | "with" | "at" | "from" | "since" | "to"
+    or is_until(key_at(words, last - 2))
+    or key_at(words, last) is "for" | "am" | "pm"
+    or is_capitalized_at(words, last)
+  count.end == last and not is_other
+}
+
+// Returns whether a further amount comes from `end` on, such as "30mns" or "and a bit".
+fn leads_to_amount(words: [Word], end: Int) -> Bool {
+  var next = end
+  while joins_lengths(key_at(words, next)) { next += 1 }
+  is_time = time_at(words, next) is some(time) and not time.may_be_name
+  key_at(words, next) == "bit"
+    or starts_number(words, next) and not is_time and not is_capitalized_at(words, next)
+}
+
 // Returns whether the length that was read from `at` up to `end` is only part of what was said, as
 // "an hour" is in "three quarters of an hour" or "an hour past midnight".
 pub fn is_part_of_length(words: [Word], at: Int, end: Int) -> Bool {
@@ -261,4 +307,6 @@ pub fn is_part_of_length(words: [Word], at: Int, end: Int) -> Bool {
     or before is "of" | "half" | "hundred"
     or number(words, after) is not none
     or key_at(words, end) is "past" | "earlier" | "ago"
+    or follows_amount(words, at)
+    or leads_to_amount(words, end)
 }
