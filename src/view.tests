@@ -1027,3 +1027,22 @@ test "2 hrs 15 minutes isn't 15 minutes" {
 test "1 hour 30mins isn't an hour" {
   expect Desk.with_either(["Culver"]).objection_to("for 1 hour 30mins").contains("Beexact")
 }
+
+test "your wife isn't another man's" {
+  (his, written) = each(("his wife", "his wife"), ("Silas' wife", "Silas' Wife"))
+  var desk = Desk.after(opening("Tom and {his}"))
+  expect preview_on(desk.press("Tom and my wife at Culver"))
+    .contains(squeezed("New to him: my wife."))
+  expect desk.press("\r").contains("At question 1 you told me:")
+
+  kept = Desk.after(opening("Tom and {his}") + ["Tom and {his} at Culver"])
+  expect kept.app.game.number == 8 and kept.last_companions() == ["Tom", written]
+}
+
+test "your wife is new to the Inspector, though he has heard of Tom's" {
+  var desk = Desk.inspected(opening("Tom and his wife")[..1] + opening_answers[1..])
+  shown = preview_on(desk.press("Brackby from 11:05 until 12 with my wife"))
+  expect shown.contains(squeezed("New to him: my wife."))
+  _ = desk.press("\r")
+  expect desk.app.game.number == 5 and desk.last_companions() == ["my wife"]
+}
