@@ -324,3 +324,19 @@ test "words after a name that can't be more of the list are no reason to object"
   expect heard(each("Tom at Culver with Ann", "Tom at Culver and with Ann")) == ["Tom", "Ann"]
   expect heard(each("alone, drinking and singing", "at the Fox and Hounds, alone")) == []
 }
+
+test "two people are one only if the same word says whose they are" {
+  owners: List<Text> = ["my", "his", "her", "their", "Tom's", "Silas'", "Silas’s", "the Smiths’"]
+  (before, after) = each(("", "wife"), ("", "old cook"), ("a friend of", "son"))
+  for first in owners {
+    known = cast_after(["{before} {first} {after}"])
+    expect known.size == 1
+
+    // "My" may be left out, so the bare words don't say that she's anyone else's.
+    expect (heard("{before} {after}", known) == known) == (first == "my")
+    for later in owners {
+      meant = heard("{before} {later} {after}", known) else panic("he objects to {later}")
+      expect (first, later, meant == known) == (first, later, first == later)
+    }
+  }
+}
