@@ -43,8 +43,8 @@ All but rules 9 and 10 hold for both the officer and the Inspector.
 - One name is one person, and two names are two people. Case, "the", "my", "your" and an opening "a"
   don't matter, so "your aunt" is "my aunt".
 - Part of a name means the one known person that it fits. To fit, it has to keep a word from before
-  any "of" (not counting the, my, your, a or an), and every word that ends in "'s". Otherwise it's
-  someone new.
+  any "of" (not counting the, my, your, a or an), every "his", "her" and "their", and every word that
+  ends in "'s" or "s'". Otherwise it's someone new.
 - Two different names in one list are two people, in either order. If both would mean one known
   person, only his whole name does, and a part of it is someone new.
 - He objects to a name that he couldn't read back, such as "Tom Since Ten".
@@ -54,7 +54,7 @@ All but rules 9 and 10 hold for both the officer and the Inspector.
 - He objects to a name that holds a digit, ends in the word "sir", or holds one of the whole words
   again, too, also, then, as, who, same, him and them. He quotes the name. "Nasir" is a name.
 - Nobody is called just the, a, an, my, your, his, their or our. A pastime straight after one of those,
-  or after "Tom's", is part of the name, as in "my drinking partner".
+  or after "Tom's", is part of the name, as in "my drinking partner". He objects to one after a lone "her".
 - A comma or a dash in the words that he'd cut off a name counts as an "and" if a name could begin after
   it, since rule 13 needs that. "Tom, playing cards" is Tom, but he objects to "Tom and Singing Sam".
 - A place after "at" ends at a harbor or a time, so he objects to "with Tom at Culver and Ann" even where

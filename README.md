@@ -45,6 +45,7 @@ Other wording can be misread. The preview shows it, so read that before you pres
 - `Tom obviously` is someone called Tom Obviously, and `I had quit Culver` puts you at Culver.
 - The last name in a list can be cut short. `my brother in law` is your brother, `the old dancing master`
   is "the old", and `Tom, Singing Sam` is just Tom. `Culver with my man at arms and Tom` makes up a place.
+- One name is one person, so `Tom and his wife` and `Dick and his wife` have the same wife. Say `Tom's wife`.
 - After any other word, a lone number can become part of a place, as in `since 11 by myself` or
   `from 11 to 12 by myself`. Write `11:00` or `11pm` to be sure. `10 to 2` is from 10:00pm until 2:00am.
 - He knows only the usual words for coming and leaving, so if he asks when you came, `I fled at 12:05`

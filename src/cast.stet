@@ -1,6 +1,6 @@
 // The people in the story, and which of them a typed name means.
 import ./notebook { Entry }
-import ./words { split }
+import ./words { is_possessive, split }
 
 // Returns everyone whom the entries name, in order of first mention.
 pub fn names_in(entries: [Entry]) -> List<Text> {
@@ -35,6 +35,8 @@ fn first_spelling(typed: Str, heard: [Text]) -> Text {
   heard.first_where(name => telling_words(name) == wanted) else typed
 }
 
+fn says_whose(word: Str) -> Bool { word is "his" | "her" | "their" or is_possessive(word) }
+
 // Returns whether these words can stand for the name. They have to say who he is, which "Tom"
 // doesn't for "a friend of Tom", and whose he is, which "wife" doesn't for "Tom's wife".
 fn is_short_for(part: [Text], name: Str) -> Bool {
@@ -42,7 +44,7 @@ fn is_short_for(part: [Text], name: Str) -> Bool {
   before_of = whole[..(whole.find("of") else whole.size)]
   part.all(word => whole.has(word))
     and before_of.any(word => word is not ("the" | "my" | "your" | "a" | "an") and part.has(word))
-    and whole.all(word => part.has(word) or not word.ends_with("'s"))
+    and whole.all(word => part.has(word) or not says_whose(word))
 }
 
 // Part of a name will do, as "Tom" does for "Old Tom", unless it fits two people.

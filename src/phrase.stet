@@ -7,7 +7,7 @@ import ./spoken_time {
 }
 import ./times { Minute, dawn, dusk }
 import ./wording { capitalized }
-import ./words { Word, is_capitalized_at, key_at, spells, split }
+import ./words { Word, is_capitalized_at, is_possessive, key_at, spells, split }
 
 // `setting` is whatever else was said of the place, such as "the Drowned Rat". `at` is a time that
 // came with no word for a start or an end.
@@ -228,7 +228,7 @@ fn Parser.is_between_parts(self) -> Bool {
 fn Parser.is_name_unfinished(self) -> Bool {
   last = @name.last()?.key else return false
   is_initial = last is "a" | "an" and @name.size > 1 and @key(-2) != "of"
-  is_determiner(last) and not is_initial or last.ends_with("'s") or last.ends_with("s'")
+  is_determiner(last) and not is_initial or is_possessive(last)
 }
 
 fn Parser.end_name(edit self) {
