@@ -1046,3 +1046,23 @@ test "your wife is new to the Inspector, though he has heard of Tom's" {
   _ = desk.press("\r")
   expect desk.app.game.number == 5 and desk.last_companions() == ["my wife"]
 }
+
+test "inns in three harbors are three places" {
+  var desk = Desk.after([
+    "the inn in Culver until 2 with only Tom",
+    "the inn until 11 with only Silas",
+    "at sea",
+    "the inn until 3:10 alone",
+    "Brackby",
+    "at sea",
+    "alone at Dunlin",
+    "Culver",
+    "at sea",
+    "no",
+    "Culver",
+    "10:45 at Brackby",
+    "alone at Dunlin",
+    "Tom at Culver",
+  ])
+  expect desk.press(" ").contains("You made up 1 person and 3 places.")
+}
