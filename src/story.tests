@@ -136,3 +136,22 @@ test "a companion stays between two mentions, unless the notebook rules that out
   expect stops(entries + [said(away, 60, 60)]).map(stop => stop.note)
     == ["with Tom (9:10–9:20, 10:40–11:00)"]
 }
+
+test "the ending counts each name once in each harbor that has it" (seed: Int) {
+  var rng = random.new(seed), entries = List<Entry>(), places = Set<(Int, Int)>()
+  names: List<Text> = ["the inn", "the chapel", "the café"]
+  for minute in 0..rng.below(12) {
+    (harbor, name) = (rng.below(Harbor.all.size), rng.below(names.size))
+    spelled = if rng.chance(0.5) { unicode.upper(names[name]) } else { names[name] }
+    whereabouts: Whereabouts = if rng.chance(0.8) {
+      :ashore(Harbor.all[harbor], Company {})
+    } else {
+      :other_at("Tom", Harbor.all[harbor])
+    }
+
+    entries.push(said(whereabouts, minute, minute, spelled))
+    _ = places.add((harbor, name))
+  }
+
+  expect review(entries).contains(" and {places.size.with_noun("place", "places")}.")
+}
