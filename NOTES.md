@@ -60,7 +60,8 @@ All but rules 9 and 10 hold for both the officer and the Inspector.
 - A place after "at" ends at a harbor or a time, so he objects to "with Tom at Culver and Ann" even where
   the preview could show "Ann" as a place.
 - A made-up place, such as an inn, is somewhere in one of his six harbors, and he asks which.
-- Two harbors may each have a place of the same name, so made-up places never cause a clash.
+- Two harbors may each have a place of the same name, so made-up places never cause a clash. The ending
+  counts a name once for each harbor that has it.
 - When he asks you to name everyone, your list is everyone. Names that you offer unasked needn't be.
 - "Just" or "only" makes a list everyone when it's about the people, as in "with just Tom".
 - A companion is with you for the whole of a stay, and has to row between harbors as you do. If one

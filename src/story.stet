@@ -94,6 +94,8 @@ table flavor(inventions: Size) -> Str {
 pub fn review(entries: [Entry]) -> Text {
   real_people = cast.names_in(entries.filter(entry => entry.source is :witness(_)))
   people = cast.names_in(entries).size - real_people.size
-  places = settings_in(entries).size
+  places = Harbor.all.sum(
+    harbor => settings_in(entries.filter(entry => entry.fact.harbor() == harbor)).size
+  )
   "You made up {people.with_noun("person", "people")} and {places.with_noun("place", "places")}. {flavor(people + places)}"
 }
