@@ -157,6 +157,8 @@ fn is_pastime(key: Str) -> Bool {
 
 fn starts_activity(key: Str) -> Bool { key is "for" | "while" or is_pastime(key) }
 
+fn cuts_name(key: Str) -> Bool { is_preposition(key) or starts_activity(key) }
+
 fn is_separator(key: Str) -> Bool { key is "and" | "," | "-" }
 
 fn is_determiner(key: Str) -> Bool {
@@ -212,9 +214,9 @@ fn Parser.key(self, offset: Int = 0) -> Str { key_at(@words, @position + offset)
 fn Parser.may_resume_list(self) -> Bool {
   tail = @tail else return false
   separator = tail.separator else return false
-  starts_no_name =
-    is_preposition(@key()) or @key() is "for" | "while" or is_pastime(@key()) and separator != "and"
-  not (tail.is_in_place or starts_no_name)
+
+  // "Tom at Culver, playing cards" is just Tom, but anything after "and" may be someone.
+  not tail.is_in_place and (separator == "and" or not cuts_name(@key()))
 }
 
 // Returns whether the next word would start a new part of the phrase, and not continue one, as
@@ -431,9 +433,7 @@ fn Parser.read_plain_word(edit self) {
   word = @words[@position]
   if has_unit(@words, @position) { @says_unread_unit = true }
   is_description = is_pastime(word.key) and @is_name_unfinished()  // as in "the dancing master"
-  if @is_naming and (is_preposition(word.key) or starts_activity(word.key)) and not is_description {
-    @start_tail()
-  }
+  if @is_naming and cuts_name(word.key) and not is_description { @start_tail() }
 
   if not @is_naming {
     @extend_tail()

@@ -961,6 +961,7 @@ test "he objects to cutting words off a name if more of the list may be in them,
     ("Tom at Culver and Ann", "at Culver and Ann"),
     ("Tom at the Fox and Hounds", "at the Fox and Hounds"),
     ("Tom and Singing Sam", "and Singing Sam"),
+    ("my brother in law and under butler Jim", "in law and under butler Jim"),
   ] {
     expect desk.objection_to(answer).contains(squeezed("‘{quoted}’"))
   }
