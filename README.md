@@ -158,8 +158,8 @@ showing anything on the screen, are only tested. The proofs don't rule out a cra
 - That he takes a list of names whole or objects, and that its order doesn't change who is in it.
 - That a number after "from", "until" or "till" is read as that time or refused, and that "I left at"
   isn't taken for when you came.
-- That he takes all of a length of time or none of it. He knows its pieces by their numbers and units, so
-  a piece with neither, as in `for an hour and a while`, gets past him.
+- That he takes all of a length of time or none of it. He knows its pieces by their numbers, their units
+  and a few words such as "a bit", so any other, as in `for an hour and ages`, gets past him.
 - That no text which you type or paste leaves an accusation or an ending.
 - That Ctrl-X is offered and works on the screen, and that his later questions, your chart and the
   ending leave out a struck answer. Its people and its made-up place stay if a later answer has them.

@@ -402,8 +402,16 @@ test "no other piece of a length passes for the length, or for the end" {
     ("1,5 hours", 90),
     ("an hour less a quarter", 45),
     ("1h30 and 10 minutes", 100),
+    ("An Hour And Half", 90),
+    ("1 Day 10 Minutes", 1450),
+    ("twice 20 minutes", 40),
   )
   expect is_never_cut(length, minutes)
+}
+
+test "a length with a vague piece has no exact end" {
+  more = each("plus", "and more", "and a while", "and then some", "and a little longer")
+  expect is_never_cut("an hour {more}", none) and is_never_cut("A Few Hours And 10 Minutes", none)
 }
 
 test "a length is still read beside a time, or a name that has a number or a unit in it" {

@@ -256,11 +256,12 @@ const letters_of_hours = ascii_set("hours")
 // Returns whether this word has a unit of time in it, as "hours", "30mins" and "1h30" do. After a
 // number, so has any slip for "hours". "The Happy Hour" and "Min" are names.
 pub fn has_unit(words: [Word], at: Int) -> Bool {
-  word = words.get(at) else return false
-  if is_capitalized_at(words, at) and word.typed != word.typed.upper_ascii() { return false }
+  key = key_at(words, at)
+  may_be_name = key == "min" or key_at(words, at - 1) == "the" or key_at(words, at - 2) == "the"
+  if may_be_name and is_capitalized_at(words, at) { return false }
   is_counted =
     starts_number(words, at) or key_at(words, at - 1) == "an" or number(words, at - 1) is not none
-  word.key.split_in(beside_a_unit).any(
+  key.split_in(beside_a_unit).any(
     part => is_hours_word(part)
       or is_minutes_word(part)
       or is_counted and (part == "m" or part.has('h') and part.trim_chars(letters_of_hours) == "")
@@ -271,9 +272,13 @@ fn joins_lengths(key: Str) -> Bool {
   key is "and" | "," | "-" | "plus" | "minus" | "less" | "then" | "a" | "another"
 }
 
-// Returns whether an amount that he hasn't read comes just before `at`, such as "1/2" or "1 day
-// and".
-fn follows_amount(words: [Word], at: Int) -> Bool {
+// A capital marks a name, unless the length that runs up to `end` has one too.
+fn is_name_beside_length(words: [Word], at: Int, end: Int) -> Bool {
+  is_capitalized_at(words, at) and not is_capitalized_at(words, end - 1)
+}
+
+// Returns whether an unread amount, such as "1/2" or "1 day", comes just before the length.
+fn follows_amount(words: [Word], at: Int, end: Int) -> Bool {
   var last = at - 1
   while joins_lengths(key_at(words, last)) { last -= 1 }
   if starts_number(words, last) { return time_at(words, last) is none }
@@ -283,7 +288,7 @@ fn follows_amount(words: [Word], at: Int) -> Bool {
   is_other = key_at(words, last - 2) is "the" | "with" | "at" | "from" | "since" | "to"
     or is_until(key_at(words, last - 2))
     or key_at(words, last) is "for" | "am" | "pm"
-    or is_capitalized_at(words, last)
+    or is_name_beside_length(words, last, end)
   count.end == last and not is_other
 }
 
@@ -292,8 +297,11 @@ fn leads_to_amount(words: [Word], end: Int) -> Bool {
   var next = end
   while joins_lengths(key_at(words, next)) { next += 1 }
   is_time = time_at(words, next) is some(time) and not time.may_be_name
-  key_at(words, next) == "bit"
-    or starts_number(words, next) and not is_time and not is_capitalized_at(words, next)
+  is_vague = key_at(words, next) is "bit" | "more" | "change"
+    or key_at(words, next) is "some" | "little" | "while"
+      and key_at(words, next + 1) is "" | "," | "with" | "more" | "longer"
+  next > end and is_vague
+    or starts_number(words, next) and not is_time and not is_name_beside_length(words, next, end)
 }
 
 // Returns whether the length that was read from `at` up to `end` is only part of what was said, as
@@ -304,9 +312,9 @@ pub fn is_part_of_length(words: [Word], at: Int, end: Int) -> Bool {
     and (key_at(words, at - 2) == "hundred" or number(words, at - 2) is not none)
   after = if key_at(words, end) == "and" { end + 1 } else { end }
   is_joined
-    or before is "of" | "half" | "hundred"
+    or before is "of" | "half" | "hundred" | "twice"
     or number(words, after) is not none
-    or key_at(words, end) is "past" | "earlier" | "ago"
-    or follows_amount(words, at)
+    or key_at(words, end) is "past" | "earlier" | "ago" | "plus" | "twice"
+    or follows_amount(words, at, end)
     or leads_to_amount(words, end)
 }
