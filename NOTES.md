@@ -1,17 +1,10 @@
 # Notes
 
 ## Open questions
-Changing your story clashes with an older rule in three cases. Is each settled as you'd like?
-
-1. The new statement may clash with a second entry too, as it often does once he has gone back over
-   the struck answer. Taking it would break rule 3. So Ctrl-X strikes out the one answer, and he
-   arrests you again over the next entry, with no offer.
-2. The new statement may be so long at sea that the Inspector could be left with a hole that no stay
-   can fill, which would break rules 6 and 9. Then he doesn't offer Ctrl-X, and says why. It takes at
-   least 20 minutes at sea, both ends counted.
-3. A late change can open a hole after the Inspector has been over every old stay. He can't then both
-   go back over the new stays and wait until they've scrolled away. He goes back over them anyway,
-   oldest first.
+1. A place after "at" that the preview shows is taken as it stands, which can clash with rule 13.
+   `Culver until 2 with only my man at arms and Tom` is your man alone, at a place called "arms and Tom",
+   so naming them both later gets you arrested. He can't tell it from "with Tom at the Fox and Hounds",
+   which has to pass. Is the preview warning enough?
 
 ## Rules that must always hold
 1. I'm accused only when my statements and his evidence can't all be true.
@@ -98,6 +91,8 @@ All but rules 9 and 10 hold for both the officer and the Inspector.
   he quotes the first in his notebook, where his evidence comes before your answers.
 - Changing your story strikes out just the quoted answer. Any other stands as it was previewed, even
   one that went back over the struck answer and has its people or its made-up place.
+- If the new statement clashes with a second entry too, Ctrl-X strikes out the one answer, and he arrests
+  you again over the next entry, with no offer.
 - He takes your new statement as he quoted it, under the number of the question that you were caught
   at. The line about the struck answer takes the place of his usual remark, and a question that quotes
   a huge name may push it out of sight. If he has no more to ask, you go straight to the ending.
@@ -137,6 +132,10 @@ The officer's rules hold for him too, unless they're changed here.
   you gave in the two questions just before, unless a changed story has left him no other.
 - He asks about any hole that a struck answer leaves before he goes on, and if he had already asked his
   last question, he ends with it again. He doesn't ask again about a sighting whose answer was struck.
+- If your new statement is so long at sea that he could be left with a hole that no stay can fill, he
+  doesn't offer Ctrl-X, and says why. It takes at least 20 minutes at sea, both ends counted.
+- If a late change opens a hole after he has been over every old stay, he goes back over the new stays,
+  oldest first, without waiting until they've scrolled away.
 - He doesn't go back over an answer to a returning question, even one that changed your story.
 - He asks when you were with someone only if the notebook has you together in just the stay that he's
   going back over. Otherwise an answer about another stay would do.
