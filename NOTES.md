@@ -81,7 +81,7 @@ All but rules 9 and 10 hold for both the officer and the Inspector.
   2 waiting for Silas".
 - He objects to "I left at 12:05" where he'd take it for when you came, and to "I came at 11:05" where
   he'd take it for when you left.
-- A length is only partly read if a number that he hasn't read adjoins it, or a unit that he hasn't read
+- A length counts as partly read if a number that he hasn't read adjoins it, or a unit that he hasn't read
   is anywhere in the answer, as in "1.5 hours" or "1 hour 30mins". "The Happy Hour", "Min" and "Three
   Tuns" are names, with their capitals. A number straight after "for" is never a time of day.
 - A length of time with an end and no start counts back from the end. Times that disagree are refused.

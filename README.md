@@ -156,6 +156,7 @@ showing anything on the screen, are only tested. The proofs don't rule out a cra
 - That a name means the same person when it's typed back in any form that he shows, alone or in a
   list in any order.
 - That he takes a list of names whole or objects, and that its order doesn't change who is in it.
+  A place after "at" can still swallow the rest of a list, as "Answering" says.
 - That a number after "from", "until" or "till" is read as that time or refused, and that "I left at"
   isn't taken for when you came.
 - That he takes all of a length of time or none of it. He knows its pieces by their numbers, their units

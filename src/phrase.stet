@@ -284,14 +284,14 @@ fn Parser.extend_tail(edit self) {
 
 fn Parser.end_tail(edit self) {
   tail = @tail.take() else return
+  if not tail.may_hold_names { return }
 
   // "Drinking and singing with Tom" and "drinking and singing alone" are cut off no name.
   is_about_you =
     @phrase.names.is_empty() and (@key() == "with" or @words.any(word => word.key == "alone"))
-  if tail.may_hold_names and not is_about_you {
-    typed = @words[tail.start..@position].map(word => word.typed)
-    fail UnclearList { words: typed.join(" ").replace(" ,", ",") }
-  }
+  if is_about_you { return }
+  typed = @words[tail.start..@position].map(word => word.typed)
+  fail UnclearList { words: typed.join(" ").replace(" ,", ",") }
 }
 
 fn Parser.start_names(edit self) {
@@ -325,7 +325,6 @@ fn Parser.read_time(edit self) -> Bool {
     or marker == "and" and @says_between and @phrase.until is none
   is_vague = marker is "before" | "after" | "by" or blurs(@words, @position)
   is_marked = is_start or is_end or is_vague or marker == "at"
-
   start = if is_marked { @position + 1 } else { @position }
 
   // After these words, a number is always a time, and so is "dawn", though "Dawn" may not be.
