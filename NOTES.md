@@ -1,11 +1,5 @@
 # Notes
 
-## Open questions
-1. A place after "at" that the preview shows is taken as it stands, which can clash with rule 13.
-   `Culver until 2 with only my man at arms and Tom` is your man alone, at a place called "arms and Tom",
-   so naming them both later gets you arrested. He can't tell it from "with Tom at the Fox and Hounds",
-   which has to pass. Is the preview warning enough?
-
 ## Rules that must always hold
 1. I'm accused only when my statements and his evidence can't all be true.
 2. When he accuses me, he quotes things that I really said or that he really holds, and those are
@@ -22,8 +16,11 @@
 10. Whatever I've told the Inspector, he runs out of questions in the end.
 11. A struck answer is never used against me.
 12. I strike out one answer at most in an interview, and never his evidence, my oath or my alibi.
-13. If I name the same people twice, in any order, he never arrests me over the order.
-14. He objects to a length of time that he can only partly read.
+13. If I name the same people twice, in any order, he never arrests me over the order. The limit is a
+    place after "at", which can swallow the rest of a list, as in `my man at arms and Tom`. The preview
+    shows that place, and that's warning enough.
+14. He objects to a length of time that he can only partly read. The limit is that he knows its pieces
+    only by their numbers, their units and a few words such as "a bit", so `an hour and ages` is an hour.
 
 All but rules 9 and 10 hold for both the officer and the Inspector.
 
