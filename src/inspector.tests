@@ -3,46 +3,14 @@ import random
 import sha256
 import ./draft { Objection }
 import ./interview { Interview }
+import ./night_seven { five_stays, four_stays, inspectors_first_three, too_soon, too_soon_twice }
 import ./plodder
 import ./wording { sentence }
 import ./chart
 
-// On night 7, these answer his first three questions.
-pub const opening_answers: List<Text> = [
-  "Culver until 2 with only Tom",
-  "the inn until 11 with only Silas",
-  "the chapel until 3:10 alone",
-]
-
-// After the opening, these fill every hole.
-pub const five_stays: List<Text> = [
-  "Brackby from 11:05 until 12:05 with Ann",
-  "Culver from 12:30 until 1:30 with Dick",
-  "Fulmar from 9:05 until 10:05 with Bess",
-  "Dunlin from 3:15 until 4:10 with Cole",
-  "Dunlin from 2:20 until 2:50 with Eve",
-]
-
-// After the opening, this leaves no time to row from the inn of question 2.
-pub const too_soon = "Culver from 11:10 until midnight with Ann"
-
-// After the opening, the second of these is too soon after both the inn and the first.
-pub const too_soon_twice: List<Text> = [
-  "Brackby from 11:05 until 11:10 with Ann",
-  "Culver from 11:15 until midnight with Dick",
-]
-
-// These fill every hole once `too_soon` has replaced the inn.
-pub const four_stays: List<Text> = [
-  "Dunlin from 12:25 until 1:20 with Dick",
-  "Fulmar from 9:05 until 10:05 with Bess",
-  "Dunlin from 3:15 until 4:10 with Cole",
-  "Dunlin from 2:20 until 2:50 with Eve",
-]
-
 fn after_opening(answers: [Text] = []) -> Interview {
   var game = Interview.new(7, :inspector)
-  for answer in opening_answers + answers { game.answer(answer) }
+  for answer in inspectors_first_three + answers { game.answer(answer) }
   game
 }
 

@@ -4,8 +4,8 @@ import ./chart { Harbor }
 import ./draft { Objection }
 import ./facts { Company, Fact }
 import ./holes
-import ./inspector
 import ./liar { Liar }
+import ./night_seven { officers_first_six }
 import ./plodder
 import ./questions { agenda }
 import ./times { Minute, Span, clock, dawn, dusk }
@@ -356,7 +356,7 @@ test "the officer's interviews stay word for word as they were" {
 
 test "a changed story loses the quoted answer, gains the new one, and goes on" {
   var game = Interview.new(7)
-  for answer in inspector.opening_answers[..2] { game.answer(answer) }
+  for answer in officers_first_six()[..2] { game.answer(answer) }
   game.answer("Culver from 11:10 until 1 with only Ann")
   :accused(clash) = copy game.stage else panic("there was time to row")
   expect game.offer() == :strike(2) and clash.earlier.source == :answer(2)

@@ -2,7 +2,10 @@
 import random
 import ./cast
 import ./chart { Harbor, rowing_minutes }
-import ./inspector { five_stays, four_stays, opening_answers, too_soon, too_soon_twice }
+import ./night_seven {
+  five_stays, four_stays, inspectors_first_three, officers_first_six, too_soon, too_soon_twice,
+}
+import ./inspector
 import ./liar { Liar }
 import ./plodder
 import ./story
@@ -15,9 +18,15 @@ const ctrl_x = "\x18"
 
 type Desk { app: App, session: ui.Session }
 
-// Sits down on night 0, whose cheese is landed at Ashwick around 2:05am, with Hetty.
-fn Desk.new(size: (Int, Int) = (80, 24)) -> Desk {
-  Desk { app: App.new(0), session: ui.Session.new(size) }
+type Window = (Int, Int)  // Columns and rows.
+
+fn Desk.of(take app: App, size: Window = (80, 24)) -> Desk {
+  Desk { app, session: ui.Session.new(size) }
+}
+
+// Sits down at the briefing. On night 0, the cheese is landed at Ashwick around 2:05am, with Hetty.
+fn Desk.new(size: Window = (80, 24), night: Int = 0, opponent: Opponent = :officer) -> Desk {
+  Desk.of(App.new(night, opponent), size)
 }
 
 // Returns the text on the screen after these keys are typed.
@@ -193,7 +202,7 @@ fn was_shown(text: Str, previews: [Text]) -> Bool {
 }
 
 test "a window that's too small for the question and the preview takes no answer" {
-  var desk = Desk { app: App.new(7), session: ui.Session.new((20, 5)) }
+  var desk = Desk.new((20, 5), night: 7)
   expect squeezed(desk.press("\rCulver until 2 with Tom\r")).contains(squeezed(too_small))
   expect desk.app.game.transcript.size == 1
   _ = desk.press(ctrl_q)
@@ -332,7 +341,7 @@ test "the screen has every rowing time, and they're the same at each question" {
 
 test "all that he holds against you is on screen, on any night" {
   for night in 0..50 {
-    var desk = Desk { app: App.new(night), session: ui.Session.new((80, 24)) }
+    var desk = Desk.new(night: night)
     lines = desk.press("\r").lines().map(line => "{line}")
     entries = copy desk.app.game.book.entries
     for at, entry in entries.filter(entry => entry.placed_witness() is none) {
@@ -446,23 +455,16 @@ test "in any window in which he takes an answer, every rowing time can be read" 
   expect playable > 100
 }
 
-// Faces him on night 7, and gives these answers.
-fn Desk.after(answers: [Text], size: (Int, Int) = (80, 24)) -> Desk {
-  var desk = Desk { app: App.new(7), session: ui.Session.new(size) }
+// Faces him, and gives these answers.
+fn Desk.after(
+  answers: [Text],
+  opponent: Opponent = :officer,
+  size: Window = (80, 24),
+  night: Int = 7,
+) -> Desk {
+  var desk = Desk.new(size, night, opponent)
   for answer in [""] + answers { _ = desk.press("{answer}\r") }
   desk
-}
-
-// After these answers, question 7 asks who was with you at 1:55am, and that was just `companion`.
-fn opening(companion: Str = "Tom") -> List<Text> {
-  [
-    "Culver until 2 with only {companion}",
-    "the inn until 11 with only Silas",
-    "at sea",
-    "the chapel until 3:10 alone",
-    "Brackby",
-    "at sea",
-  ]
 }
 
 // Gives an answer that has to cost nothing, clears it away, and returns his objection to it.
@@ -478,7 +480,7 @@ fn Desk.objection_to(edit self, answer: Str) -> Text {
 fn Desk.last_companions(self) -> List<Text> { cast.names_in(@app.game.book.entries.last_items(1)) }
 
 test "calling him sir or officer adds nobody to the story" {
-  var desk = Desk.after(opening())
+  var desk = Desk.after(officers_first_six())
   expect desk.press("").contains("1:55am")
   expect desk.press("Tom, sir\rCulver, officer\r").contains("Question 8 of 14")
   expect desk.last_statement().map(sentence)
@@ -486,7 +488,7 @@ test "calling him sir or officer adds nobody to the story" {
 }
 
 test "he objects to a name with a remark in it, and the question stands" {
-  var desk = Desk.after(opening())
+  var desk = Desk.after(officers_first_six())
   for (answer, name) in [
     ("Tom again", "Tom Again"),
     ("Tom too", "Tom Too"),
@@ -517,7 +519,7 @@ test "stray words aren't witnesses, though Sir John and the officer may be" {
 
 test "a story that changes to a friend's Tom or to your own wife doesn't pass" {
   (first, later) = each(("a friend of Tom", "Tom"), ("Tom's wife", "my wife"))
-  var desk = Desk.after(opening(first))
+  var desk = Desk.after(officers_first_six(first))
   expect preview_on(desk.press(later)).contains(squeezed("New to him: {later}."))
   expect desk.press("\rCulver\r").contains("At question 1 you told me:")
   expect desk.app.game.stage is :accused(clash) and clash.earlier.source == :answer(1)
@@ -525,7 +527,7 @@ test "a story that changes to a friend's Tom or to your own wife doesn't pass" {
 
 test "the landlord is the landlord of the Rat, and Tom is Old Tom" {
   (first, later) = each(("the landlord of the Rat", "the landlord"), ("Old Tom", "Tom"))
-  var desk = Desk.after(opening(first))
+  var desk = Desk.after(officers_first_six(first))
   expect desk.press("{later}\rCulver\r").contains("Question 8 of 14")
   expect desk.last_companions() == [first]
 }
@@ -550,16 +552,16 @@ test "a harbor that you'd left, or hadn't reached, isn't where you were" {
 }
 
 test "rowing to a harbor is being at sea" {
-  desk = Desk.after(opening()[..2] + ["rowing to Dunlin"])
+  desk = Desk.after(officers_first_six()[..2] + ["rowing to Dunlin"])
   expect desk.last_statement().map(sentence) == "I was at sea at 12:20am."
 }
 
-fn Desk.arrested(size: (Int, Int) = (80, 24)) -> Desk {
-  Desk.after(["Eelmouth until 2 with Tom"], size)
+fn Desk.arrested(size: Window = (80, 24)) -> Desk {
+  Desk.after(["Eelmouth until 2 with Tom"], size: size)
 }
 
-fn Desk.survived(size: (Int, Int) = (80, 24)) -> Desk {
-  var desk = Desk.after([], size)
+fn Desk.survived(size: Window = (80, 24)) -> Desk {
+  var desk = Desk.after([], size: size)
   _ = desk.lie_until(none)
   desk
 }
@@ -613,18 +615,11 @@ test "each verdict's help line gives the keys that leave it, and they work" {
   }
 }
 
-// Faces the Inspector on night 7, and gives these answers.
-fn Desk.inspected(answers: [Text], size: (Int, Int) = (80, 24)) -> Desk {
-  var desk = Desk { app: App.new(7, :inspector), session: ui.Session.new(size) }
-  for answer in [""] + answers { _ = desk.press("{answer}\r") }
-  desk
-}
-
 fn Desk.title(edit self) -> Text { @press("").lines()[0] }
 
 test "i on the briefing changes opponents, and the briefing gives the chosen one's rules" {
   for night in 0..20 {
-    var desk = Desk { app: App.new(night), session: ui.Session.new((80, 24)) }
+    var desk = Desk.new(night: night)
     officers = desk.press("")
     expect officers.contains("i send for the Inspector") and not desk.title().contains("Inspector")
     expect not officers.contains("minutes")
@@ -644,7 +639,7 @@ test "i on the briefing changes opponents, and the briefing gives the chosen one
 }
 
 test "Ctrl-R and Ctrl-N keep the opponent" {
-  var desk = Desk { app: App.new(7), session: ui.Session.new((80, 24)) }
+  var desk = Desk.new(night: 7)
   first_question = desk.press("i\r")
   expect desk.title().contains("Inspector") and desk.title().ends_with("Question 1, 3 holes left")
   expect desk.press("Eelmouth until 2 with Tom\r").contains("You're under arrest.")
@@ -656,16 +651,22 @@ test "Ctrl-R and Ctrl-N keep the opponent" {
 }
 
 test "the title line counts the holes that are left" {
-  expect Desk.inspected(opening_answers).title().ends_with("Question 4, 4 holes left")
-  expect Desk.inspected(opening_answers + five_stays).title().ends_with("Question 9, 0 holes left")
+  expect Desk.after(inspectors_first_three, :inspector)
+    .title()
+    .ends_with("Question 4, 4 holes left")
+  expect Desk.after(inspectors_first_three + five_stays, :inspector)
+    .title()
+    .ends_with("Question 9, 0 holes left")
   short_of_it = five_stays[..4] + ["Dunlin from 2:20 until 2:49 with Eve"]
-  expect Desk.inspected(opening_answers + short_of_it).title().ends_with("Question 9, 1 hole left")
+  expect Desk.after(inspectors_first_three + short_of_it, :inspector)
+    .title()
+    .ends_with("Question 9, 1 hole left")
 }
 
 test "the title line names the Inspector, whatever the window and the night" {
   night = each(7, 99_999, Int.min_value())
   for columns in [20, 30, 38, 50, 60, 74, 80, 130] {
-    var desk = Desk { app: App.new(night, :inspector), session: ui.Session.new((columns, 40)) }
+    var desk = Desk.new((columns, 40), night, :inspector)
     expect desk.title().contains("Inspector")
     _ = desk.press("\r")
     expect desk.title().contains("Inspector") and (columns < 38 or desk.title().ends_with("left"))
@@ -677,7 +678,7 @@ test "the title line names the Inspector, whatever the window and the night" {
 }
 
 test "the preview of a stay in a hole has a blank for each end that he lacks" {
-  var desk = Desk.inspected(opening_answers)
+  var desk = Desk.after(inspectors_first_three, :inspector)
   expect desk.press("").contains("So far: I was at ____ from ____ until ____…")
   expect desk.press("Brackby at 11:30").contains("So far: I was at Brackby from ____ until ____…")
   screen = desk.press("\x15Brackby until 12:05\r")
@@ -688,7 +689,7 @@ test "the preview of a stay in a hole has a blank for each end that he lacks" {
 }
 
 test "a hole's minutes stay in sight through his follow-ups, however long the answers" {
-  var desk = Desk.inspected(opening_answers, each((80, 24), (40, 24)))
+  var desk = Desk.after(inspectors_first_three, :inspector, each((80, 24), (40, 24)))
   for answer in ["the inn {rambling(400)}", "Brackby", "11:05", "12:05", "Ann {rambling(400)}"] {
     var screen = desk.press(pasted(answer))
     loop {
@@ -701,17 +702,19 @@ test "a hole's minutes stay in sight through his follow-ups, however long the an
   }
 
   expect desk.press("").contains("Missing: 12:06am until 1:44am")
-  expect not Desk.inspected(opening_answers + five_stays).press("").contains("Missing")
+  expect not Desk.after(inspectors_first_three + five_stays, :inspector)
+    .press("")
+    .contains("Missing")
 }
 
 test "at 80 by 24, a question about a hole is shown whole, beside the chart" {
-  screen = Desk.inspected(opening_answers).press("")
+  screen = Desk.after(inspectors_first_three, :inspector).press("")
   asked = "I have nothing for you from 11:01pm until 1:44am. Where did you put in?"
   expect text_pane(screen, 80).contains(squeezed(asked)) and screen.contains("░ Brackby ░")
 }
 
 test "the Inspector's objections cost nothing, and he gives no warning of a clash" {
-  var desk = Desk.inspected(opening_answers)
+  var desk = Desk.after(inspectors_first_three, :inspector)
   expect desk.objection_to("at sea").contains(squeezed("Not the sea."))
   expect desk.objection_to("Brackby from 11:05 until 12:06 with Ann").contains("61minutes")
   expect preview_on(desk.press("Culver from 11:10 until midnight with Ann")) == squeezed(
@@ -731,7 +734,7 @@ fn Desk.keep_to_story(edit self) -> Text {
 }
 
 test "the ending says that you beat the Inspector, and in how many questions" {
-  var desk = Desk.inspected(opening_answers + five_stays)
+  var desk = Desk.after(inspectors_first_three + five_stays, :inspector)
   expect desk.keep_to_story().contains("You beat the Inspector in 17 questions.")
   expect desk.title().contains("Inspector") and not Desk.survived().press("").contains("Inspector")
   _ = desk.press(ctrl_r)
@@ -740,8 +743,8 @@ test "the ending says that you beat the Inspector, and in how many questions" {
 
 test "however many stays you gave the Inspector, the ending scrolls to each" {
   set_time_limit(120s)
-  (answers, stays) = each((opening_answers + five_stays, 8), (List<Text>(), 238))
-  var desk = Desk.inspected(answers, each((80, 24), (60, 24)))
+  (answers, stays) = each((inspectors_first_three + five_stays, 8), (List<Text>(), 238))
+  var desk = Desk.after(answers, :inspector, each((80, 24), (60, 24)))
   _ = desk.keep_to_story()
   var screens: List<Text> = [desk.press("\x1b[H")]
   while screens.size == 1 or screens[screens.size - 1] != screens[screens.size - 2] {
@@ -777,7 +780,7 @@ fn Desk.expect_no_offer(edit self, quoted: Str) {
 }
 
 test "Ctrl-X strikes out the quoted answer, and the interview goes on" {
-  var desk = Desk.inspected(opening_answers + [too_soon])
+  var desk = Desk.after(inspectors_first_three + [too_soon], :inspector)
   accusation = desk.press("")
   expect says(accusation, "At question 2 you told me:") and accusation.contains(offer_help)
   expect desk.press("x marks the spot\r{pasted(ctrl_x)}") == accusation
@@ -788,7 +791,7 @@ test "Ctrl-X strikes out the quoted answer, and the interview goes on" {
 }
 
 test "you can change your story only once, until Ctrl-R or Ctrl-N" {
-  var desk = Desk.inspected(opening_answers + [too_soon])
+  var desk = Desk.after(inspectors_first_three + [too_soon], :inspector)
   (accusation, changed) = (desk.press(""), desk.press(ctrl_x))
   _ = desk.press("Fulmar from 12:10 until 12:30 with Dick\r")
   desk.expect_no_offer("At question 4 you told me:")
@@ -798,19 +801,19 @@ test "you can change your story only once, until Ctrl-R or Ctrl-N" {
     expect desk.app.is_briefing and desk.app.game.struck is none
   } else {
     _ = desk.press(ctrl_r)
-    for answer in opening_answers + [too_soon] { _ = desk.press("{answer}\r") }
+    for answer in inspectors_first_three + [too_soon] { _ = desk.press("{answer}\r") }
     expect desk.press("") == accusation and desk.press(ctrl_x) == changed
   }
 }
 
 test "you can't strike out your oath, a sighting, a witness or your alibi" {
-  Desk.inspected(["Eelmouth until 2 with Tom"]).expect_no_offer("You swore this morning:")
+  Desk.after(["Eelmouth until 2 with Tom"], :inspector).expect_no_offer("You swore this morning:")
   for (answer, quoted) in [
     ("Culver from 12:30 until 1:30 with Ann and Silas", "saw Silas at Eelmouth"),
     ("Ashwick from 11:05 until 11:10 with Ann", "saw you at Brackby"),
     ("Ashwick from 12:30 until 1:30 with Ann", "At question 1 you told me:"),
   ] {
-    Desk.inspected(opening_answers + [answer]).expect_no_offer(quoted)
+    Desk.after(inspectors_first_three + [answer], :inspector).expect_no_offer(quoted)
   }
 
   var desk = Desk.new()
@@ -819,9 +822,9 @@ test "you can't strike out your oath, a sighting, a witness or your alibi" {
 }
 
 test "a name that was only in the struck answer is new to him again" {
-  var answers = opening_answers + [too_soon]
+  var answers = inspectors_first_three + [too_soon]
   answers[1] = "the inn until 11 with Silas and Meg"
-  var desk = Desk.inspected(answers)
+  var desk = Desk.after(answers, :inspector)
   _ = desk.press(ctrl_x)
   expect preview_on(desk.press("Dunlin from 12:25 until 1:20 with Meg"))
     .contains(squeezed("New to him: Meg"))
@@ -829,7 +832,7 @@ test "a name that was only in the struck answer is new to him again" {
 }
 
 test "the officer lets you change your story too" {
-  var desk = Desk.after(opening_answers[..2] + ["Culver from 11:10 until 1 with only Ann"])
+  var desk = Desk.after(officers_first_six()[..2] + ["Culver from 11:10 until 1 with only Ann"])
   expect says(desk.press(""), "At question 2 you told me:") and desk.press("").contains(offer_help)
   screen = desk.press(ctrl_x)
   expect screen.contains("Question 4 of 14") and says(screen, "saw you at Dunlin")
@@ -837,7 +840,7 @@ test "the officer lets you change your story too" {
 }
 
 test "a second arrest over the same statement says what was struck, from its top" {
-  var desk = Desk.inspected(opening_answers + too_soon_twice)
+  var desk = Desk.after(inspectors_first_three + too_soon_twice, :inspector)
   desk.session.resize((80, 12))
   expect desk.press("\x1b[F").contains(offer_help)
   expect says(desk.press(ctrl_x), "He strikes out your answer to question 2.")
@@ -849,12 +852,9 @@ test "he says why he won't let you change your story to a long time at sea" {
   for night in 0..40 {
     (game, told) = inspector.asked_where_again(night) else continue
     if told.fact.span.until - told.fact.span.from < 50 { continue }
-    var desk = Desk { app: App.new(night, :inspector), session: ui.Session.new((80, 24)) }
     answers = game.transcript.filter(line => line.speaker is :player).map(line => line.text)
-    for answer in [""] + answers + ["at sea {wording.when(told.fact.span)}"] {
-      _ = desk.press("{answer}\r")
-    }
-
+    at_sea = "at sea {wording.when(told.fact.span)}"
+    var desk = Desk.after(answers + [at_sea], :inspector, night: night)
     return desk.expect_no_offer("He won't trade that stay for so long at sea.")
   }
 
@@ -862,15 +862,15 @@ test "he says why he won't let you change your story to a long time at sea" {
 }
 
 test "the chart gives way to what he says after a change of story" {
-  var desk = Desk.inspected(opening_answers + [too_soon], (60, 24))
+  var desk = Desk.after(inspectors_first_three + [too_soon], :inspector, (60, 24))
   expect desk.press("\t").contains("Minutes' row")
   expect desk.press(ctrl_x).contains("He strikes out your answer to question 2.")
 }
 
 test "the ending says that you changed your story, and has nothing of the struck answer" {
-  var answers = opening_answers + [too_soon]
+  var answers = inspectors_first_three + [too_soon]
   answers[1] = each(answers[1], "the inn until 11 with Silas and Meg")
-  var desk = Desk.inspected(answers)
+  var desk = Desk.after(answers, :inspector)
   _ = desk.press(ctrl_x)
   for answer in four_stays { _ = desk.press("{answer}\r") }
   ending = desk.keep_to_story()
@@ -884,18 +884,20 @@ test "the ending says that you changed your story, and has nothing of the struck
 }
 
 test "the officer's ending says that you changed your story, only if you did" {
-  var desk = Desk.after(opening_answers[..2] + ["Culver from 11:10 until 1 with only Ann"])
-  _ = desk.press("{ctrl_x}{opening_answers[2]}\r")
+  var desk = Desk.after(officers_first_six()[..2] + ["Culver from 11:10 until 1 with only Ann"])
+  _ = desk.press("{ctrl_x}{officers_first_six()[3]}\r")
   expect desk.keep_to_story().contains("\nYou changed your story once.")
   expect desk.app.game.number == 14 and not Desk.survived().press("").contains("changed")
-  expect not Desk.inspected(opening_answers + five_stays).keep_to_story().contains("changed")
+  expect not Desk.after(inspectors_first_three + five_stays, :inspector)
+    .keep_to_story()
+    .contains("changed")
 }
 
 test "at 80 by 24, the conversation says what he struck, at any question" {
   set_time_limit(120s)
   var changed = 0
   for night in 0..12 {
-    var desk = Desk { app: App.new(night, is_briefing: false), session: ui.Session.new((80, 24)) }
+    var desk = Desk.of(App.new(night, is_briefing: false))
     liar = Liar.new(desk.app.game.real, night, flourish: " {rambling(1 + 40 * (night % 2))}")
     while desk.app.game.stage is :asking(_, _) {
       for slip in ["Culver", "Dunlin", "Fulmar", "no", "Ann {rambling(80)} at Culver"] {
@@ -903,7 +905,7 @@ test "at 80 by 24, the conversation says what he struck, at any question" {
         app.typed = slip
         app.submit(Page { top: 0, end: 0, is_last: true })
         :strike(question) = app.game.offer() else continue
-        var slipped = Desk { app, session: ui.Session.new((80, 24)) }
+        var slipped = Desk.of(app)
         expect slipped.press("").contains(offer_help)
         screen = slipped.press(ctrl_x)
 
@@ -925,9 +927,7 @@ test "at 80 by 24, the conversation says what he struck, at any question" {
 }
 
 // Faces the officer or the Inspector on night 7, and gives these answers.
-fn Desk.with_either(answers: [Text]) -> Desk {
-  if each(false, true) { Desk.inspected(answers) } else { Desk.after(answers) }
-}
+fn Desk.with_either(answers: [Text]) -> Desk { Desk.after(answers, each(Opponent.all)) }
 
 // Returns the preview of an answer, and clears the answer away.
 fn Desk.preview_of(edit self, answer: Str) -> Text {
@@ -946,7 +946,7 @@ test "the dancing master is a name, in either order, and isn't the singing nun" 
       )
     )
 
-  told = first + opening()[1..]
+  told = first + officers_first_six()[1..]
   expect Desk.after(told + ["Tom and the dancing master at Culver"]).app.game.number == 8
   changed = Desk.after(told + ["Tom and the singing nun at Culver"])
   expect changed.app.game.stage is :accused(clash) and clash.earlier.source == :answer(1)
@@ -997,7 +997,7 @@ test "a plain time is read, whatever comes after it" {
 }
 
 test "a stay by yourself keeps its end" {
-  desk = Desk.with_either([opening()[0], "the inn until 11 by myself"])
+  desk = Desk.with_either([officers_first_six()[0], "the inn until 11 by myself"])
   expect desk.last_statement().map(sentence)
     == "I was at Brackby (the inn) from 10:45pm until 11:00pm, alone."
 }
@@ -1009,7 +1009,7 @@ test "quarter till two is 1:45" {
 }
 
 test "when you left isn't taken for when you came" {
-  var desk = Desk.inspected(opening_answers + ["Brackby"])
+  var desk = Desk.after(inspectors_first_three + ["Brackby"], :inspector)
   expect desk.objection_to("I left at 12:05").contains(squeezed("when you left"))
 }
 
@@ -1018,7 +1018,9 @@ test "1 hr 30 mins is 90 minutes, which hides no clash and is over the Inspector
   expect Desk.after(["Culver"]).preview_of(length).contains(squeezed("from 1:45am until 3:15am"))
   expect Desk.after(["Culver", length, "Tom"]).app.game.stage is :accused(clash)
     and clash.earlier.fact.harbor() == :dunlin
-  expect Desk.inspected(["Culver"]).objection_to(length).contains(squeezed("That's 90 minutes."))
+  expect Desk.after(["Culver"], :inspector)
+    .objection_to(length)
+    .contains(squeezed("That's 90 minutes."))
 }
 
 test "2 hrs 15 minutes isn't 15 minutes" {
@@ -1031,17 +1033,20 @@ test "1 hour 30mins isn't an hour" {
 
 test "your wife isn't another man's" {
   (his, written) = each(("his wife", "his wife"), ("Silas' wife", "Silas' Wife"))
-  var desk = Desk.after(opening("Tom and {his}"))
+  var desk = Desk.after(officers_first_six("Tom and {his}"))
   expect preview_on(desk.press("Tom and my wife at Culver"))
     .contains(squeezed("New to him: my wife."))
   expect desk.press("\r").contains("At question 1 you told me:")
 
-  kept = Desk.after(opening("Tom and {his}") + ["Tom and {his} at Culver"])
+  kept = Desk.after(officers_first_six("Tom and {his}") + ["Tom and {his} at Culver"])
   expect kept.app.game.number == 8 and kept.last_companions() == ["Tom", written]
 }
 
 test "your wife is new to the Inspector, though he has heard of Tom's" {
-  var desk = Desk.inspected(opening("Tom and his wife")[..1] + opening_answers[1..])
+  var desk = Desk.after(
+    officers_first_six("Tom and his wife")[..1] + inspectors_first_three[1..],
+    :inspector,
+  )
   shown = preview_on(desk.press("Brackby from 11:05 until 12 with my wife"))
   expect shown.contains(squeezed("New to him: my wife."))
   _ = desk.press("\r")
