@@ -1,0 +1,37 @@
+// Typing an answer, its preview, and the keys that work meanwhile.
+import /src/view { Desk, ctrl_q }
+import /src/wording { sentence }
+
+test "what he'll write is shown before Enter, and is what he writes" {
+  var desk = Desk.new()
+  expect desk.press("\rthe inn").contains("So far: I was at ____ (the inn) at 2:05am…")
+  line = "I was at Fulmar (the inn) from 2:05am until 2:10am, with Tom."
+  expect desk.press("\rful until 2.10 with tom").contains("He'll write: {line}")
+  expect desk.press("\r").contains("Question 2 of 14")
+  expect desk.app.game.book.entries.last().map(sentence) == line
+}
+
+test "a name that he hasn't heard is pointed out, in case it's a slip of the finger" {
+  expect Desk.new().press("\rCulver with hety").contains("New to him: Hety.")
+  expect not Desk.new().press("\rCulver with hetty").contains("New to him")
+}
+
+test "an answer that he can't use stays to be corrected" {
+  var desk = Desk.new()
+  screen = desk.press("\rCulver or Dunlin\r")
+  expect screen.contains("› Culver or Dunlin") and screen.contains("Tell me what did happen")
+  expect desk.app.game.transcript.size == 1
+}
+
+test "Escape takes back an unfinished answer" {
+  var desk = Desk.new()
+  expect desk.press("\rAshwick\r").contains("So far: I was at Ashwick")
+  expect desk.press("\x1b").contains("So far: I was at ____")
+}
+
+test "Ctrl-Q quits an interview, and q is just a letter" {
+  var desk = Desk.new()
+  expect desk.press("\rq").contains("› q") and not desk.session.has_quit()
+  _ = desk.press(ctrl_q)
+  expect desk.session.has_quit()
+}
