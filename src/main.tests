@@ -36,6 +36,12 @@ test "it says so if there's no terminal" {
   expect main() == 1 and Log.lines.any(line => line.contains("can't use the terminal"))
 }
 
+test "a night that isn't a number is refused" {
+  Env.arguments = ["seven"]
+  expect main() == 2 and Stdout.out == ""
+  expect Log.lines == ["alibi: NIGHT has to be an integer (see --help)"]
+}
+
 test "--inspector sends for him, with or without a night" {
   run_as_written()
   args: List<Text> = each(["--inspector"], ["--inspector", "7"], ["7", "--inspector"], ["7"])

@@ -99,6 +99,8 @@ pub fn Desk.last_statement(self) -> notebook.Entry? {
   if @app.game.stage is :accused(clash) { clash.later } else { @app.game.book.entries.last() }
 }
 
+pub fn Desk.last_said(self) -> Text? { @app.game.transcript.last()?.text }
+
 pub fn Desk.last_companions(self) -> List<Text> {
   cast.names_in(@app.game.book.entries.last_items(1))
 }

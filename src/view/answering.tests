@@ -1,5 +1,5 @@
 // Typing an answer, its preview, and the keys that work meanwhile.
-import /src/view { Desk, ctrl_q }
+import /src/view { Desk, ctrl_q, says }
 import /src/wording { sentence }
 
 test "what he'll write is shown before Enter, and is what he writes" {
@@ -27,6 +27,27 @@ test "Escape takes back an unfinished answer" {
   var desk = Desk.new()
   expect desk.press("\rAshwick\r").contains("So far: I was at Ashwick")
   expect desk.press("\x1b").contains("So far: I was at ____")
+}
+
+test "he follows up an answer by asking for each part that it lacks" {
+  (end, all_along) = each(("2:30", " all that while"), ("1:45", ""))
+  var desk = Desk.after([])
+  for (answer, asked) in [
+    ("the Drowned Rat", "“The Drowned Rat.” In which harbor?"),
+    ("Culver", "Until when did you stay?"),
+    (end, "Who can swear to it? Name everyone who was with you{all_along}."),
+  ] {
+    expect says(desk.press("{answer}\r"), asked) and desk.last_said() == asked
+  }
+}
+
+test "a second Escape has nothing to take back" {
+  var desk = Desk.after(["Culver"])
+  for _ in 0..2 { _ = desk.press("\x1b") }
+  said = desk.app.game.transcript.map(line => line.text)
+  expect said[1..]
+    == ["Culver", "Until when did you stay?", "You ask to start that again.", said[0]]
+  expect says(desk.press(""), "You ask to start that again. {said[0]}")
 }
 
 test "Ctrl-Q quits an interview, and q is just a letter" {

@@ -125,3 +125,27 @@ test "a place that the preview shows can have an and in it, after a name" {
   expect desk.last_statement().map(sentence)
     == "I was at Culver (the Fox and Hounds) from 1:45am until 2:00am, with Tom."
 }
+
+test "he objects to words after a list that may or may not be more of it" {
+  (answer, reply) = each(
+    ("Culver with Tom until 2 waiting for Silas", "I can't tell where that name ends."),
+    (
+      "with Tom at Culver, the Drowned Rat",
+      "I can't tell who's who in ‘at Culver, the Drowned Rat’. Just their names, please.",
+    ),
+  )
+  expect Desk.after([]).objection_to(answer) == squeezed("“{reply}”")
+}
+
+test "his singing teacher is a name, but a lone her before a pastime isn't" {
+  var desk = Desk.after(["Culver until 2"])
+  expect desk.objection_to("her singing teacher") == squeezed("“Names, please.”")
+  _ = desk.press("his singing teacher\r")
+  expect desk.last_companions() == ["his singing teacher"]
+}
+
+test "a place after at can swallow the rest of a list, as README.md warns" {
+  desk = Desk.after(["Culver until 2 with only my man at arms and Tom"])
+  expect desk.last_statement().map(sentence)
+    == "I was at Culver (arms and Tom) from 1:45am until 2:00am, with my man and nobody else."
+}

@@ -22,6 +22,11 @@ test "rowing to a harbor is being at sea" {
   expect desk.last_statement().map(sentence) == "I was at sea at 12:20am."
 }
 
+test "a harbor's name means that harbor, even inside a made-up one" {
+  expect Desk.after(["the Dunlin Arms until 2 with Tom"]).last_statement().map(sentence)
+    == "I was at Dunlin (the Arms) from 1:45am until 2:00am, with Tom."
+}
+
 test "a plain time is read, whatever comes after it" {
   (answer, written) = each(
     ("Culver from 12 midnight till 2 with Tom", "Culver from 12:00am until 2:00am"),
@@ -51,9 +56,27 @@ test "quarter till two is 1:45" {
     == "I was at Culver at 1:45am, with Tom and nobody else."
 }
 
+test "ten till two is a stretch of time" {
+  expect Desk.after(["Culver ten till two with Tom"]).last_statement().map(sentence)
+    == "I was at Culver from 10:00pm until 2:00am, with Tom."
+}
+
+test "he objects to a time that may be a length, or the end of a place that he wouldn't show" {
+  expect Desk.after(["Culver"]).objection_to(each("for 2", "the old quarter till two"))
+    == squeezed("“Be exact, in hours and minutes.”")
+}
+
 test "when you left isn't taken for when you came" {
   var desk = Desk.after(inspectors_first_three + ["Brackby"], :inspector)
   expect desk.objection_to("I left at 12:05").contains(squeezed("when you left"))
+}
+
+test "in a hole, a length needs a start, and when you came isn't taken for when you left" {
+  var desk = Desk.after(inspectors_first_three, :inspector)
+  expect desk.objection_to("Brackby for half an hour") == squeezed("“Starting when?”")
+  _ = desk.press("Brackby from 11:05\r")
+  expect desk.objection_to("I came at 11:30")
+    == squeezed("“That's when you came. Until when did you stay?”")
 }
 
 test "1 hr 30 mins is 90 minutes, which hides no clash and is over the Inspector's limit" {
@@ -72,4 +95,9 @@ test "2 hrs 15 minutes isn't 15 minutes" {
 
 test "1 hour 30mins isn't an hour" {
   expect Desk.with_either(["Culver"]).objection_to("for 1 hour 30mins").contains("Beexact")
+}
+
+test "a piece of a length that he doesn't know gets past him, as README.md warns" {
+  expect Desk.after(["Culver for an hour and ages with Tom"]).last_statement().map(sentence)
+    == "I was at Culver (ages) from 1:45am until 2:45am, with Tom."
 }

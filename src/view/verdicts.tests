@@ -74,9 +74,15 @@ test "the ending lists every stay that you told him of" {
   expect told.ends_with(squeezed(rows.join(" "))) and told.contains("thevicar")
 }
 
-test "inns in three harbors are three places" {
+test "inns in three harbors are three places, and the ending rates how much you made up" {
+  (people, count, rating) = each(
+    ("Tom", "1 person", "Thin as whey, but it held."),
+    ("Tom and Ann", "2 people", "A good firm story, with no holes."),
+    ("Tom, Ann, Dick, Bess and Cole", "5 people", "A good firm story, with no holes."),
+    ("Tom, Ann, Dick, Bess, Cole and Eve", "6 people", "Ripe. They'll be telling it for years."),
+  )
   var desk = Desk.after([
-    "the inn in Culver until 2 with only Tom",
+    "the inn in Culver until 2 with only {people}",
     "the inn until 11 with only Silas",
     "at sea",
     "the inn until 3:10 alone",
@@ -89,9 +95,9 @@ test "inns in three harbors are three places" {
     "Culver",
     "10:45 at Brackby",
     "alone at Dunlin",
-    "Tom at Culver",
+    "{people} at Culver",
   ])
-  expect desk.press(" ").contains("You made up 1 person and 3 places.")
+  expect desk.press(" ").contains("You made up {count} and 3 places. {rating}")
 }
 
 test "an accusation stays while you go on typing, until Ctrl-R" {
