@@ -1,14 +1,7 @@
 import random
-import ./facts { Company, Fact, Whereabouts }
+import ./entries { said, stay }
+import ./facts { Whereabouts }
 import ./notebook { Notebook }
-
-fn said(whereabouts: Whereabouts, from: Minute, until: Minute) -> Entry {
-  Entry { source: :answer(1), fact: Fact { span: Span { from, until }, whereabouts } }
-}
-
-fn stay(harbor: Harbor, from: Minute, until: Minute) -> Entry {
-  said(:ashore(harbor, Company {}), from, until)
-}
 
 fn hole(from: Minute, until: Minute, spare_minutes: Int) -> Hole {
   Hole { missing: Span { from, until }, spare_minutes }

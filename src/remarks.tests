@@ -1,10 +1,4 @@
-import ./facts { Company, Fact }
-import ./times { Minute, Span }
-
-fn said(harbor: chart.Harbor, minute: Minute, names: [Text] = []) -> Entry {
-  fact = Fact { span: Span.at(minute), whereabouts: :ashore(harbor, Company { names }) }
-  Entry { source: :answer(1), fact }
-}
+import ./entries { stay }
 
 fn remark_on(entry: Entry, earlier: Entry) -> Text {
   var rng = random.new(0)
@@ -12,14 +6,15 @@ fn remark_on(entry: Entry, earlier: Entry) -> Text {
 }
 
 test "he notices a new name, a narrow crossing and a namesake" {
-  expect remark_on(said(:culver, 200, ["my aunt"]), said(:dunlin, 0)).starts_with("“Your aunt.")
+  expect remark_on(stay(:culver, 200, names: ["my aunt"]), stay(:dunlin, 0))
+    .starts_with("“Your aunt.")
 
-  narrow = remark_on(said(:culver, 25), said(:dunlin, 0))
+  narrow = remark_on(stay(:culver, 25), stay(:dunlin, 0))
   expect narrow.contains("rower") or narrow.contains("dividers")
-  expect remark_on(said(:culver, 26), said(:dunlin, 0))
-    == remark_on(said(:culver, 200), said(:dunlin, 0))
+  expect remark_on(stay(:culver, 26), stay(:dunlin, 0))
+    == remark_on(stay(:culver, 200), stay(:dunlin, 0))
 
-  first_inn = Entry { ..said(:dunlin, 0), setting: "the Inn" }
-  expect remark_on(Entry { ..said(:culver, 200), setting: "the inn" }, first_inn)
+  first_inn = Entry { ..stay(:dunlin, 0), setting: "the Inn" }
+  expect remark_on(Entry { ..stay(:culver, 200), setting: "the inn" }, first_inn)
     .contains("no crime")
 }

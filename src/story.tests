@@ -1,12 +1,9 @@
 import random
 import ./chart { rowing_minutes }
+import ./entries { said }
 import ./interview { Interview }
 import ./notebook { Notebook }
 import ./times { Minute, dawn }
-
-fn said(whereabouts: Whereabouts, from: Minute, until: Minute, setting: Text? = none) -> Entry {
-  Entry { source: :answer(1), fact: Fact { span: Span { from, until }, whereabouts }, setting }
-}
 
 const with_tom: Whereabouts = :ashore(:culver, Company { names: ["Tom"] })
 
