@@ -8,12 +8,10 @@ import ./interview { Interview }
 import ./notebook { Entry }
 import ./times { Minute, Span, clock }
 import ./wording { listed }
+import /test/letters { numbered_name }
 
-// Returns a name that no other question gets. It counts in letters, since a name can't hold a
-// digit.
-pub fn stranger(question: Int) -> Text {
-  "Z" + "{question}".bytes.map(digit => "{Char(digit - '0' + 'q')}").join("")
-}
+// Returns a name that no other question gets.
+pub fn stranger(question: Int) -> Text { numbered_name('Z', question) }
 
 fn stays_at(game: Interview, minute: Int) -> List<Entry> {
   game.book.entries.filter(

@@ -4,6 +4,7 @@ import ./cast
 import ./liar { Liar }
 import ./paging { Page }
 import ./plodder
+import /test/letters { numbered_name }
 
 pub const ctrl_n = "\x0e"
 pub const ctrl_q = "\x11"
@@ -108,11 +109,8 @@ pub fn Desk.last_companions(self) -> List<Text> {
 pub fn pasted(text: Str) -> Text { "\x1b[200~{text}\x1b[201~" }
 
 // Returns words that never repeat, so that one part of a preview can't pass for another.
-// They count in letters, since a name can't hold a digit.
 pub fn rambling(words: Size) -> Text {
-  List
-    .filled_by(words, at => "W" + "{at}".bytes.map(digit => "{Char(digit - '0' + 'q')}").join(""))
-    .join(" ")
+  List.filled_by(words, at => numbered_name('W', at)).join(" ")
 }
 
 // Where a text wraps depends on the window, so tests compare texts without their spaces.

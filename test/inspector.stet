@@ -1,28 +1,17 @@
 // Plays the longest kind of interview against the Inspector in the built program, PROGRAM: hundreds
 // of stays that take no time, each gone back over, a late change of story, and then the ending.
-import exec
-import net
-import settings
-import tasks
-import extra/tui
+import ./letters { numbered_name }
+import ./program { Program }
 import /src/cast
 import /src/chart { Harbor }
 import /src/interview { Interview }
 import /src/times { clock }
 
-// Plays the program's output on `screen`, which is a terminal emulator, until that shows `text`.
-fn wait_for(terminal: net.Conn, edit screen: tui.Pane, text: Str) {
-  while not screen.frame(0).text().contains(text) {
-    output = tasks.limit_waits(10s, () => terminal.next()) catch _ { none }
-    _ = screen.push(output else panic("it didn't show {text}, but {screen.frame(0).text()}"))
-  }
-}
-
 // Returns answers of which one is safe, once the opening is over.
 fn guesses(game: Interview) -> List<Text> {
   :asking(_, draft) = game.stage else panic("the interview is over")
   if draft.hole is some(hole) {
-    name = "Z" + "{game.number}".bytes.map(digit => "{Char(digit - '0' + 'q')}").join("")
+    name = numbered_name('Z', game.number)
     return Harbor.all.map(
       harbor => "{harbor.title} from {clock(hole.from)} for 0 minutes with {name}"
     )
@@ -63,22 +52,11 @@ fn denied(game: Interview) -> Interview? {
 }
 
 fn main() {
-  program = settings.program("PROGRAM") else panic("PROGRAM isn't set")
-  options = exec.Start {
-    input: :terminal,
-    output: :terminal,
-    rows: 24,
-    columns: 80,
-    input_permit: exec.any_input(),
-  }
-
-  :started(child) = exec.start("{program} 7", options) else panic("it didn't start")
-  terminal = Exec.stream(child, :input) else panic("it has no terminal")
-  var screen = tui.Pane.new(80, 24, 0)
-  wait_for(terminal, edit screen, "send for the Inspector")
-  terminal.add("i".bytes)
-  wait_for(terminal, edit screen, "the Inspector wants")
-  terminal.add("\r".bytes)
+  var program = Program.start(night: 7)
+  program.wait_for("send for the Inspector")
+  program.press("i")
+  program.wait_for("the Inspector wants")
+  program.press("\r")
 
   // The same night and answers give the same interview, so this copy says what he'll ask.
   var game = Interview.new(7, :inspector)
@@ -88,35 +66,31 @@ fn main() {
     "the chapel until 3:10 alone",
   ] {
     game.answer(answer) catch objection { panic("he objected: {objection.reply}") }
-    terminal.add("{answer}\r".bytes)
+    program.press("{answer}\r")
   }
 
   while game.stage is :asking(_, _) {
-    wait_for(terminal, edit screen, "Question {game.number},")
+    program.wait_for("Question {game.number},")
     if game.number > 450 and denied(game) is some(changed) {
-      terminal.add("no\r".bytes)
-      wait_for(terminal, edit screen, "ctrl+x change my story")
-      terminal.add("\x18".bytes)
-      wait_for(terminal, edit screen, "He strikes out your answer")
+      program.press("no\r")
+      program.wait_for("ctrl+x change my story")
+      program.press("\x18")
+      program.wait_for("He strikes out your answer")
       game = changed
       continue
     }
 
     (next, answer) = one_question_on(game)
-    terminal.add("\x1b[200~{answer}\x1b[201~\r".bytes)
+    program.press("\x1b[200~{answer}\x1b[201~\r")
     game = next
   }
 
   if game.number < 500 { panic("that took only {game.number} questions") }
-  wait_for(terminal, edit screen, "You beat the Inspector in {game.number} questions.")
-  wait_for(terminal, edit screen, "You changed your story once.")
-  terminal.add(" ".bytes)
-  wait_for(terminal, edit screen, "watch again")
-  terminal.add("\x1b[H".bytes)
-  wait_for(terminal, edit screen, "(9:01)")
-  terminal.add("\x11".bytes)
-
-  // Read to the end, since it can't end while the terminal's buffer is full.
-  while tasks.limit_waits(10s, () => terminal.next()) is not none {}
-  if not exec.wait_for_end(child) is :exited(0) { panic("it didn't end cleanly") }
+  program.wait_for("You beat the Inspector in {game.number} questions.")
+  program.wait_for("You changed your story once.")
+  program.press(" ")
+  program.wait_for("watch again")
+  program.press("\x1b[H")
+  program.wait_for("(9:01)")
+  program.quit()
 }
