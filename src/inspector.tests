@@ -191,7 +191,10 @@ test "the same night and answers give the same interview, whatever was refused o
   expect again.transcript == game.transcript and again.stage is :cleared
 }
 
-// The digest was taken before a story could be changed.
+// If this fails, `trace(said)` here and at the last commit that passed, and compare them. The cause
+// may be in a question that he shares with the officer, or in `with_holes_filled` or the plodder.
+// Mend it unless every difference was asked for. Only then put in the new digest, and say why in
+// the commit.
 test "the Inspector's interviews stay word for word as they were" {
   var said = ""
   for seed in 0..20 {

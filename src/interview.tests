@@ -140,11 +140,20 @@ fn safe_answers(game: Interview) -> List<Text>? {
   none
 }
 
-// Returns the interview one question on, if random answers get there without an accusation.
-fn after_random_answers(game: Interview, edit rng: Rng) -> Interview? {
+fn loose_answer(_game: Interview, edit rng: Rng) -> Text { wording.pick(loose_answers, edit rng) }
+
+// Returns the interview one question on, if thirty random answers get there without an accusation.
+// If `may_change`, it changes the story whenever that's offered and lets it go on.
+fn after_random_answers(
+  game: Interview,
+  random_answer: fn(Interview, edit Rng) -> Text,
+  edit rng: Rng,
+  may_change: Bool = false,
+) -> Interview? {
   var next = copy game
   for _ in 0..30 {
-    next.answer(loose_answers[rng.below(loose_answers.size)]) catch _ {}
+    next.answer(random_answer(next, edit rng)) catch _ {}
+    if may_change { try_changing_story(edit next) }
     if next.stage is :accused(_) { next = game }
     if next.number > game.number or next.stage is :cleared { return next }
   }
@@ -158,7 +167,7 @@ test "however odd the story so far, the next question has a safe answer" {
     var game = Interview.new(seed), rng = random.new(seed)
     while game.stage is :asking(_, _) {
       answers = safe_answers(game) else panic("night {seed} has no way past question {game.number}")
-      if after_random_answers(game, edit rng) is some(next) {
+      if after_random_answers(game, loose_answer, edit rng) is some(next) {
         game = next
       } else {
         for answer in answers { game.answer(answer) }
@@ -173,7 +182,7 @@ test "however odd the story so far, the next question has a safe answer" {
 fn odd_answer(game: Interview, edit rng: Rng) -> Text {
   :asking(_, draft) = game.stage else panic("the interview is over")
   near = draft.hole else draft.span else Span { from: dusk, until: dawn }
-  if rng.chance(0.5) { return wording.pick(loose_answers, edit rng) }
+  if rng.chance(0.5) { return loose_answer(game, edit rng) }
   from = max(dusk, rng.between(near.from, near.until) - rng.below(2) * rng.below(62))
   known = cast.names_in(game.book.entries)
   names = rng.sample(known + [plodder.stranger(game.number)], rng.below(2))
@@ -204,14 +213,7 @@ test "however odd the story, the Inspector's next question has a safe answer, an
     var game = Interview.new(seed, :inspector), rng = random.new(seed)
     while game.stage is :asking(_, _) {
       answers = safe_answers(game) else panic("night {seed} has no way past question {game.number}")
-      var next = copy game
-      for _ in 0..30 {
-        next.answer(odd_answer(next, edit rng)) catch _ {}
-        if next.stage is :accused(_) { next = game }
-        if next.number > game.number or next.stage is :cleared { break }
-      }
-
-      if next.number > game.number or next.stage is :cleared {
+      if after_random_answers(game, odd_answer, edit rng) is some(next) {
         game = next
       } else {
         for answer in answers { game.answer(answer) }
@@ -333,12 +335,16 @@ test "a short stay isn't a denial of the mate that you were seen with" {
   expect game.number == 3
 }
 
-// The digest was taken before there was an Inspector, who shares the officer's questions.
+// If this fails, a question, a remark, the reading of an answer or the order of random draws has
+// changed, either in the game or in the players that this test uses. To see what, `trace(said)`
+// here and at the last commit that passed, and compare them. Mend the code unless every difference
+// was asked for. Only then put in the new digest, and say why in the commit.
 test "the officer's interviews stay word for word as they were" {
   var said = ""
   for seed in 0..40 {
     var game = Interview.new(seed), rng = random.new(seed)
-    while game.stage is :asking(_, _) and after_random_answers(game, edit rng) is some(next) {
+    while game.stage is :asking(_, _)
+        and after_random_answers(game, loose_answer, edit rng) is some(next) {
       game = next
     }
 
@@ -376,13 +382,8 @@ test "a changed story loses the quoted answer, gains the new one, and goes on" {
 // Returns the interview one question on, by odd answers if they get there and else by safe ones.
 // From question `change_at`, it changes the story whenever that's offered and lets it go on.
 fn one_question_on(game: Interview, change_at: Int, edit rng: Rng) -> Interview {
-  var next = copy game
-  for _ in 0..30 {
-    next.answer(odd_answer(next, edit rng)) catch _ {}
-    if game.number >= change_at { try_changing_story(edit next) }
-    if next.stage is :accused(_) { next = game }
-    if next.number > game.number or next.stage is :cleared { return next }
-  }
+  may_change = game.number >= change_at
+  if after_random_answers(game, odd_answer, edit rng, may_change) is some(next) { return next }
 
   // A changed story can close both ends of a hole, which are all that `safe_answers` tries.
   answers: List<Text> = if game.stage is :asking(_, draft) and draft.hole is not none {
@@ -391,7 +392,7 @@ fn one_question_on(game: Interview, change_at: Int, edit rng: Rng) -> Interview 
     safe_answers(game) else panic("there's no way past question {game.number}")
   }
 
-  next = game
+  var next = copy game
   for answer in answers { next.answer(answer) }
   next
 }
