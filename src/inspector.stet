@@ -3,14 +3,14 @@ import random { Rng }
 import ./draft { Draft, Question }
 import ./holes { Hole, has_no_hole }
 import ./notebook { Entry, can_all_be_true }
-import ./questions { Angle }
+import ./questions { Topic }
 import ./recall { questions_in_sight }
 import ./smuggling { RealNight }
 import ./times { clock }
 
 pub const longest_stay = 60
 
-const opening: List<Angle> = [:alibi, :early_sighting, :late_sighting]
+const opening: List<Topic> = [:alibi, :early_sighting, :late_sighting]
 
 // What he has still to ask, apart from the holes, which he finds in the notebook.
 pub type Plan {

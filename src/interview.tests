@@ -66,8 +66,8 @@ fn slip(liar: Liar, game: Interview) -> Text? {
 }
 
 test "a slip is caught at once, from every angle" {
-  for at, angle in agenda {
-    if angle is not (:again(_) | :alibi_again) { continue }
+  for at, topic in agenda {
+    if topic is not (:again(_) | :alibi_again) { continue }
     for seed in 0..20 {
       var game = Interview.new(seed)
       liar = Liar.new(game.real, seed)

@@ -7,7 +7,7 @@ import ./smuggling { RealNight, middle, time_step }
 import ./times { Minute, Span, clock, dawn, dusk }
 import ./wording { pick, sentence }
 
-pub type Angle =
+pub type Topic =
   | alibi  // Where were you during the landing?
   | alibi_again
   | early_sighting
@@ -15,7 +15,7 @@ pub type Angle =
   | gap  // Where were you at a time that you haven't accounted for?
   | again(recall.Angle)
 
-pub const agenda: List<Angle> = [
+pub const agenda: List<Topic> = [
   :alibi,
   :early_sighting,
   :gap,
@@ -44,7 +44,7 @@ fn alibi_again(real: RealNight) -> Question {
   Question { prompt, draft: Draft.about(minute, [:company, :place]) }
 }
 
-fn sighting(seen: Entry, edit rng: Rng) -> Question {
+fn about_sighting(seen: Entry, edit rng: Rng) -> Question {
   harbor = seen.fact.harbor() else panic("a sighting has no harbor")
   ask = pick(
     ["Whereabouts did you go?", "What door were you knocking at?", "What place keeps such hours?"],
@@ -86,22 +86,22 @@ fn gap(minute: Minute, edit rng: Rng) -> Question {
 
 // `number` is the new question's, from 1, and `entries` is the notebook so far.
 pub fn ask_from(
-  angle: Angle,
+  topic: Topic,
   number: Int,
   real: RealNight,
   entries: [Entry],
   edit rng: Rng,
 ) -> Question {
-  match angle {
+  match topic {
     :alibi => alibi(real)
-    :early_sighting => sighting(real.early_sighting, edit rng)
-    :late_sighting => sighting(real.late_sighting, edit rng)
+    :early_sighting => about_sighting(real.early_sighting, edit rng)
+    :late_sighting => about_sighting(real.late_sighting, edit rng)
     :gap => {
       minute =
         least_explained_minute(entries) else return recall.ask(:leading, number, entries, edit rng)
       gap(minute, edit rng)
     }
-    :again(kind) => recall.ask(kind, number, entries, edit rng)
+    :again(angle) => recall.ask(angle, number, entries, edit rng)
     :alibi_again => alibi_again(real)
   }
 }

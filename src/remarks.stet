@@ -9,12 +9,12 @@ import ./wording { as_he_says, capitalized, pick }
 // A crossing with this many minutes to spare, or fewer, catches his eye.
 const narrow_margin = 5
 
-fn your_harbor(entry: Entry) -> chart.Harbor? {
+fn harbor_of_stay(entry: Entry) -> chart.Harbor? {
   if entry.fact.whereabouts is :ashore(harbor, _) { harbor } else { none }
 }
 
 fn is_narrow_crossing(a: Entry, b: Entry) -> Bool {
-  (some(from), some(to)) = (your_harbor(a), your_harbor(b)) else return false
+  (some(from), some(to)) = (harbor_of_stay(a), harbor_of_stay(b)) else return false
   from != to and a.fact.span.gap_to(b.fact.span) <= rowing_minutes(from, to) + narrow_margin
 }
 

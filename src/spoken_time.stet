@@ -27,14 +27,14 @@ fn number_named(key: Str) -> Int? {
 }
 
 // No time has more than four digits.
-fn digits(key: Str) -> Int? {
+fn short_number(key: Str) -> Int? {
   if key.size <= 4 { key.parse_digits(10) } else { none }
 }
 
 // Reads "25", "twenty five" or "twenty-five".
 fn number(words: [Word], at: Int) -> Reading? {
   key = key_at(words, at)
-  if digits(key) is some(value) { return Reading { value, end: at + 1 } }
+  if short_number(key) is some(value) { return Reading { value, end: at + 1 } }
 
   (first, joined) = key.cut('-')
   value = try number_named(first)
@@ -88,14 +88,14 @@ fn clock_reading(words: [Word], at: Int) -> Reading? {
   bare = key.strip_suffix("am") else key.strip_suffix("pm") else key
   var suffix = key[bare.size..], hour = 0, minute = 0, end = at + 1
   if bare.cut(':') is (hours, some(minutes)) {
-    (hour, minute) = (try digits(hours), try digits(minutes))
+    (hour, minute) = (try short_number(hours), try short_number(minutes))
 
     // No clock shows "11.5", which might mean 11:05, 11:30 or 11:50.
     if minutes.size != 2 { return Reading { value: no_time, end } }
-  } else if bare.size > 2 and digits(bare) is some(both) {
+  } else if bare.size > 2 and short_number(bare) is some(both) {
     (hour, minute) = (both / 100, both % 100)
   } else {
-    hour = try (digits(bare) else number_named(key))
+    hour = try (short_number(bare) else number_named(key))
     if suffix == "" and number(words, end) is some(more) { (minute, end) = (more.value, more.end) }
   }
 
