@@ -11,6 +11,7 @@ import ./notebook {
 import ./questions
 import ./remarks
 import ./smuggling { RealNight }
+import ./wording { strike_notice }
 
 pub table Opponent | title: Str {
   officer          | "the officer"
@@ -42,6 +43,7 @@ pub type Interview {
   pub readonly number: Int,
   pub readonly transcript: List<Line>,
   pub readonly struck: Int? = none,  // The question whose answer he has struck out.
+  changed_at: Int? = none,           // The question at which he struck it out.
   plan: Plan,                        // Only the Inspector uses this.
   rng: Rng,
 }
@@ -147,8 +149,9 @@ fn Interview.record(edit self, entry: Entry, replaces: Int? = none) {
   }
 
   if replaces is some(question) {
-    @say(:narrator, "He strikes out your answer to question {question}.")
+    @say(:narrator, strike_notice(question))
     @struck = question
+    @changed_at = @number
     @plan.forget(question)
     @book.strike_out(question)
   }
@@ -263,4 +266,10 @@ pub fn Interview.change_story(edit self) {
 
   (:strike(question), :accused(clash)) = (@offer(), copy @stage) else return
   @record(clash.later, replaces: question)
+}
+
+// Returns the question whose answer he struck out, if he then arrested you again over the same
+// statement.
+pub fn Interview.struck_in_vain(self) -> Int? {
+  if @stage is :accused(_) and @changed_at == @number { @struck } else { none }
 }

@@ -12,7 +12,7 @@ import ./notebook { Clash }
 import ./palette { alarm, muted, officer, player, strong }
 import ./questions { agenda }
 import ./times { clock }
-import ./wording { attribution, explanation, sentence }
+import ./wording { attribution, explanation, sentence, strike_notice }
 
 // The narrowest that the text may be beside the chart.
 const least_text_width = 36
@@ -164,13 +164,14 @@ fn accusation(edit app: App, clash: Clash, columns: Size) {
   title_bar(app, "Caught at question {progress(app.game)}", columns)
   offer = app.game.offer()
 
-  // The narrator has the last word only if a change of story led straight to this second arrest.
-  // It scrolls under its own name, so that it starts from its top.
-  last = copy app.game.transcript[app.game.transcript.size - 1]
-  is_again = last.speaker is :narrator
-  name = if is_again { "second accusation" } else { "accusation" }
+  // A second arrest scrolls under its own name, so that it starts from its top.
+  (name, opening) = match app.game.struck_in_vain() {
+    some(question) => ("second accusation", "{strike_notice(question)} It isn't enough.")
+    none => ("accusation", "He puts down his pen.")
+  }
+
   beside_chart(edit app.prefers_chart, columns, () => ui.scroll(name, () => {
-    ui.text(if is_again { "\n{last.text} It isn't enough." } else { "\nHe puts down his pen." })
+    ui.text("\n{opening}")
     ui.text("\n{attribution(clash.earlier)}", style: officer)
     ui.text("“{sentence(clash.earlier)}”", style: player)
     ui.text("\nAnd now you tell me:", style: officer)

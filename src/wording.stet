@@ -73,6 +73,8 @@ pub fn attribution(entry: Entry) -> Text {
   }
 }
 
+pub fn strike_notice(question: Int) -> Text { "He strikes out your answer to question {question}." }
+
 fn who(person: Person) -> Text {
   if person is :named(name) { as_he_says(name) } else { "you" }
 }

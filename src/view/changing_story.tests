@@ -87,6 +87,16 @@ test "a second arrest over the same statement says what was struck, from its top
   desk.expect_no_offer("At question 4 you told me:")
 }
 
+test "only an arrest that comes straight after the change says that it wasn't enough" {
+  var desk = Desk.after(inspectors_first_three + too_soon_twice, :inspector)
+  expect says(desk.press(""), "He puts down his pen.")
+  expect says(desk.press(ctrl_x), "He strikes out your answer to question 2. It isn't enough.")
+
+  var later = Desk.after(inspectors_first_three + [too_soon], :inspector)
+  screen = later.press("{ctrl_x}Fulmar from 12:10 until 12:30 with Dick\r")
+  expect says(screen, "He puts down his pen.") and not says(screen, "He strikes out")
+}
+
 test "he says why he won't let you change your story to a long time at sea" {
   for night in 0..40 {
     (game, told) = inspector.asked_where_again(night) else continue
