@@ -1,13 +1,11 @@
 // Reads times and lengths of time as people say them, such as "half past one" or "for an hour".
 import unicode
-import ./times { dawn, dusk }
+import ./times { dawn, dusk, midnight, since_dusk }
 import ./words { Word, is_capitalized_at, key_at, spells }
 
 // `value` was read from the words before `end`. `may_be_name` is for a lone word that could as
 // well be part of a name, as in "the Three Tuns" or "Dawn".
 pub data Reading { value: Int, end: Int, may_be_name: Bool = false }
-
-const midnight = 180
 
 // The value of a time that no clock shows, or that contradicts itself. It's outside the night.
 const no_time = 24 * 60
@@ -63,7 +61,7 @@ fn is_hours_word(key: Str) -> Bool { key is "hours" | "hour" | "hrs" | "hr" }
 
 // Returns minutes since dusk, counting on through the next day. Without "am" or "pm", an hour is
 // the one that falls in the night.
-fn since_dusk(hour: Int, minute: Int, suffix: Str) -> Int {
+fn clock_value(hour: Int, minute: Int, suffix: Str) -> Int {
   if hour > 24 or minute > 59 { return no_time }
   hour_of_day = match suffix {
     "am" if hour == 12 => 0
@@ -72,7 +70,7 @@ fn since_dusk(hour: Int, minute: Int, suffix: Str) -> Int {
     else => hour
   }
 
-  (hour_of_day - 21).floor_mod(24) * 60 + minute
+  since_dusk(hour_of_day, minute)
 }
 
 // Reads "11", "11:30pm", "2330", "eleven thirty", "one o'clock", "midnight" or "12 midnight".
@@ -104,7 +102,7 @@ fn clock_reading(words: [Word], at: Int) -> Reading? {
     (suffix, end) = (key_at(words, end), end + 1)
   }
 
-  value = since_dusk(hour, minute, suffix)
+  value = clock_value(hour, minute, suffix)
   match key_at(words, end) {
     "midnight" if value == midnight => Reading { value, end: end + 1 }
     "midnight" | "noon" | "midday" => Reading { value: no_time, end: end + 1 }

@@ -6,6 +6,8 @@ pub const dawn = 480
 const minutes_in_day = 24 * 60
 const dusk_time_of_day = 21 * 60
 
+pub const midnight = minutes_in_day - dusk_time_of_day
+
 // Minutes since dusk.
 pub type Minute = Int where dusk <= it <= dawn
 
@@ -36,6 +38,11 @@ pub fn Span.joined(self, other: Span) -> Span {
 
 fn time_of_day(minute: Minute) -> Int { (dusk_time_of_day + minute) % minutes_in_day }
 
+// Returns the minutes from dusk until a 24-hour clock next shows this time, which may be past dawn.
+pub fn since_dusk(hour: Int, minute: Int) -> Int {
+  (hour * 60 + minute - dusk_time_of_day).floor_mod(minutes_in_day)
+}
+
 // Returns a time such as "11:05". No two times in one night have the same digits.
 pub fn digits(minute: Minute) -> Text {
   "{(time_of_day(minute) / 60 + 11) % 12 + 1}:{(time_of_day(minute) % 60).zero_pad(2)}"
@@ -53,3 +60,4 @@ pub fn clock(minute: Minute) -> Text {
 
 expect clock(dusk) == "9:00pm" and clock(dawn) == "5:00am"
 expect clock(179) == "11:59pm" and clock(180) == "12:00am" and clock(245) == "1:05am"
+expect since_dusk(0, 0) == midnight and since_dusk(5, 0) == dawn and since_dusk(20, 59) > dawn
