@@ -1,6 +1,7 @@
 // The people in the story, and which of them a typed name means.
 import ./notebook { Entry }
-import ./words { is_possessive, split }
+import ./vocabulary { is_a_or_an, is_ignored_in_name, is_plain_determiner, says_whose }
+import ./words { split }
 
 // Returns everyone whom the entries name, in order of first mention.
 pub fn names_in(entries: [Entry]) -> List<Text> {
@@ -16,13 +17,13 @@ pub fn names_in(entries: [Entry]) -> List<Text> {
   names
 }
 
-// Returns the words that tell one person from another. "Your" isn't one, since he says it for "my".
+// Returns the words that tell one person from another.
 fn telling_words(name: Str) -> List<Text> {
   keys = split(name).map(word => word.key)
-  telling = keys.filter(key => key is not ("the" | "my" | "your"))
+  telling = keys.filter(key => not is_ignored_in_name(key))
   match telling {
     [] => keys.last_items(1)
-    ["a" | "an", _, ..] => telling[1..]
+    [first, _, ..] if is_a_or_an(first) => telling[1..]
     else => telling
   }
 }
@@ -35,15 +36,13 @@ fn first_spelling(typed: Str, heard: [Text]) -> Text {
   heard.first_where(name => telling_words(name) == wanted) else typed
 }
 
-fn says_whose(word: Str) -> Bool { word is "his" | "her" | "their" or is_possessive(word) }
-
 // Returns whether these words can stand for the name. They have to say who he is, which "Tom"
 // doesn't for "a friend of Tom", and whose he is, which "wife" doesn't for "Tom's wife".
 fn is_short_for(part: [Text], name: Str) -> Bool {
   whole = telling_words(name)
   before_of = whole[..(whole.find("of") else whole.size)]
   part.all(word => whole.has(word))
-    and before_of.any(word => word is not ("the" | "my" | "your" | "a" | "an") and part.has(word))
+    and before_of.any(word => not is_plain_determiner(word) and part.has(word))
     and whole.all(word => part.has(word) or not says_whose(word))
 }
 

@@ -2,12 +2,16 @@
 import unicode
 import ./chart { Harbor }
 import ./spoken_time {
-  blurs, duration_at, has_unit, is_part_of_length, is_part_of_time, is_until, runs_on,
-  starts_number, time_at, with_part_of_day,
+  blurs, duration_at, has_unit, is_part_of_length, is_part_of_time, runs_on, starts_number, time_at,
+  with_part_of_day,
 }
 import ./times { Minute, dawn, dusk }
+import ./vocabulary {
+  cuts_name, ends_name, is_a_or_an, is_address, is_pastime, is_possessive, is_preposition,
+  is_separator, is_until, needs_noun, opens_description, starts_activity,
+}
 import ./wording { capitalized }
-import ./words { Word, is_capitalized_at, is_possessive, key_at, spells, split }
+import ./words { Word, is_capitalized_at, key_at, spells, split }
 
 // `setting` is whatever else was said of the place, such as "the Drowned Rat". `at` is a time that
 // came with no word for a start or an end.
@@ -146,38 +150,8 @@ fn is_negated_verb(key: Str) -> Bool {
         | "could" | "would" | "should" | "must" | "ca" | "wo" | "ai"
 }
 
-fn is_preposition(key: Str) -> Bool {
-  key is "at" | "in" | "on" | "inside" | "under" | "behind" | "to" | "from"
-}
-
-fn is_pastime(key: Str) -> Bool {
-  key is "playing" | "drinking" | "eating" | "mending" | "fishing" | "singing" | "dancing"
-    | "talking" | "sleeping" | "praying" | "having"
-}
-
-fn starts_activity(key: Str) -> Bool { key is "for" | "while" or is_pastime(key) }
-
-fn cuts_name(key: Str) -> Bool { is_preposition(key) or starts_activity(key) }
-
-fn is_separator(key: Str) -> Bool { key is "and" | "," | "-" }
-
-fn is_determiner(key: Str) -> Bool {
-  key is "the" | "a" | "an" | "my" | "your" | "his" | "their" | "our"
-}
-
-fn is_address(key: Str) -> Bool { key is "sir" | "officer" }
-
 fn is_remark(key: Str) -> Bool {
   key is "again" | "too" | "also" | "then" | "as" | "who" | "same" | "him" | "them"
-}
-
-fn harbor_named(key: Str) -> Harbor? { Harbor.from_name(key) }
-
-// Returns whether a name couldn't run on into this word.
-fn ends_name(key: Str) -> Bool {
-  key is "" | "," | "-" | "and" | "with" | "alone" | "for" | "until" | "till"
-    or is_preposition(key)
-    or harbor_named(key) is not none
 }
 
 // The words that were cut off a list of names, from `start` until he's given names again.
@@ -229,8 +203,8 @@ fn Parser.is_between_parts(self) -> Bool {
 // Returns whether the name so far needs another word, as "the" and "Tom's" do, but "Mr A" doesn't.
 fn Parser.is_name_unfinished(self) -> Bool {
   last = @name.last()?.key else return false
-  is_initial = last is "a" | "an" and @name.size > 1 and @key(-2) != "of"
-  is_determiner(last) and not is_initial or is_possessive(last)
+  is_initial = is_a_or_an(last) and @name.size > 1 and @key(-2) != "of"
+  needs_noun(last) and not is_initial or is_possessive(last)
 }
 
 fn Parser.end_name(edit self) {
@@ -240,7 +214,7 @@ fn Parser.end_name(edit self) {
   // Typed back in a list, a bare "Officer" would be dropped as a way of addressing him.
   if @name.size == 1 and first.key == "officer" { @name = split("the officer") }
 
-  is_description = @name[0].key is "my" | "your" | "the" | "a" | "an" | "some" | "his" | "her"
+  is_description = opens_description(@name[0].key)
   parts = List.filled_by(@name.size, at => {
     word = @name[at]
     if is_description {
@@ -415,7 +389,7 @@ fn Parser.read_harbor(edit self) -> Bool {
   starts_part = @is_between_parts() or is_coming_or_going and not @is_naming
   may_be_short = @key().size >= 3 and starts_part and ends_name(@key(1)) and @key(1) != "and"
   short = Harbor.all.first_where(each => may_be_short and each.name.starts_with(@key()))
-  harbor = harbor_named(@key()) else short else return false
+  harbor = Harbor.from_name(@key()) else short else return false
   is_short_of_it = @key(-1) is "near" | "off" | "outside" | "toward" | "towards"
   if is_short_of_it and not @phrase.is_at_sea { fail Puzzle.vague }
   is_on_course = is_coming_or_going or @key(-1) is "from" | "of" | "past" | "between" | "and"
@@ -507,7 +481,7 @@ fn read_phrase(text: Str, expects_names: Bool, shows_setting: Bool) -> Phrase {
 fn is_no_name(name: Str) -> Bool {
   words = split(name)
   name.chars.any(unicode.is_digit)
-    or words.all(word => is_determiner(word.key))
+    or words.all(word => needs_noun(word.key))
     or words.last()?.key == "sir"
     or words.any(word => is_remark(word.key))
 }

@@ -79,13 +79,13 @@ test "yes and no" {
   expect agreement(each("", "Culver", "nobody")) is none
 }
 
-const vocabulary: List<Text> = [
+const jumble_words: List<Text> = [
   "at", "from", "until", "to", "for", "and", "with", "of", "the", ",", "-", "half", "past", "ten",
   "11:30", "9999", "hours", "a", "culver", "cul", "Tom", "alone", "rowing", "between", "dawn", "é",
 ]
 
 test "no jumble of words makes it panic" (choices: List<u8>, noise: Text, expects_names: Bool) {
-  jumble = choices.map(choice => vocabulary[choice % vocabulary.size]).join(" ")
+  jumble = choices.map(choice => jumble_words[choice % jumble_words.size]).join(" ")
   phrase = parse(each(jumble, noise), expects_names) catch _ { return }
   expect phrase.names.all(name => not name.is_empty()) and phrase.setting != ""
 }

@@ -1,6 +1,7 @@
 // Reads times and lengths of time as people say them, such as "half past one" or "for an hour".
 import unicode
 import ./times { dawn, dusk, midnight, since_dusk }
+import ./vocabulary { is_a_or_an, is_full_until, is_until }
 import ./words { Word, is_capitalized_at, key_at, spells }
 
 // `value` was read from the words before `end`. `may_be_name` is for a lone word that could as
@@ -52,8 +53,6 @@ pub fn starts_number(words: [Word], at: Int) -> Bool {
 }
 
 fn is_fraction_or_round(key: Str) -> Bool { key is "half" | "quarter" | "hundred" | "thousand" }
-
-pub fn is_until(key: Str) -> Bool { key is "until" | "till" | "til" }
 
 fn is_minutes_word(key: Str) -> Bool { key is "minutes" | "minute" | "mins" | "min" }
 
@@ -138,8 +137,9 @@ fn offset_reading(words: [Word], at: Int, may_start_range: Bool) -> Reading? {
     "to" => {
       // "11 to 12" is a range, and so is "from ten to one", unless another end follows it.
       hour = try clock_reading(words, link + 1)
-      is_range = key_at(words, at) == "10"
-        or may_start_range and key_at(words, hour.end) is not ("to" | "until" | "till" | "-")
+      next = key_at(words, hour.end)
+      has_other_end = is_full_until(next) or next is "to" | "-"
+      is_range = key_at(words, at) == "10" or may_start_range and not has_other_end
       is_offset =
         says_minutes or offset.value is 5 | 15 | 20 | 25 or offset.value == 10 and not is_range
       if is_offset { shifted(hour, -offset.value) } else { none }
@@ -196,7 +196,7 @@ pub fn duration_at(words: [Word], at: Int) -> Reading? {
   if is_half_hour { return Reading { value: 30, end: at + 3 } }
   if spells(words, at, "a quarter of an hour") { return Reading { value: 15, end: at + 5 } }
 
-  count = if key_at(words, at) is "a" | "an" {
+  count = if is_a_or_an(key_at(words, at)) {
     Reading { value: 1, end: at + 1 }
   } else {
     try number(words, at)

@@ -58,8 +58,6 @@ pub fn spells(words: [Word], at: Int, phrase: Str) -> Bool {
   true
 }
 
-pub fn is_possessive(key: Str) -> Bool { key.ends_with("'s") or key.ends_with("s'") }
-
 pub fn is_capitalized_at(words: [Word], at: Int) -> Bool {
   words.get(at) is some(word) and word.typed.chars.first() is some(char) and unicode.is_upper(char)
 }
