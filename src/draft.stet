@@ -3,8 +3,11 @@ import ./cast
 import ./chart { Harbor }
 import ./facts { Company, Fact, Whereabouts }
 import ./notebook { Entry }
-import ./phrase { NotAName, Phrase, Puzzle, UnclearList, agreement, parse }
+import ./phrase { Phrase, UnclearList, parse }
+import ./phrase/names { NotAName }
+import ./puzzle { Puzzle }
 import ./times { Minute, Span, clock }
+import ./yes_or_no { agreement }
 
 // `hint` is what the officer says to an answer that tells him nothing new.
 pub table Blank | hint: Str                                   | example: Str {

@@ -1,16 +1,18 @@
 // Picks the place, the times and the companions out of a short phrase.
 import unicode
 import ./chart { Harbor }
+import ./phrase/idioms { idiom_at }
+import ./phrase/names
+import ./puzzle { Puzzle }
 import ./spoken_time {
   blurs, duration_at, has_unit, is_part_of_length, is_part_of_time, runs_on, starts_number, time_at,
   with_part_of_day,
 }
 import ./times { Minute, dawn, dusk }
 import ./vocabulary {
-  cuts_name, ends_name, is_a_or_an, is_address, is_pastime, is_possessive, is_preposition,
-  is_separator, is_until, needs_noun, opens_description, starts_activity,
+  cuts_name, ends_name, is_address, is_pastime, is_preposition, is_separator, is_until,
+  starts_activity,
 }
-import ./wording { capitalized }
 import ./words { Word, is_capitalized_at, key_at, spells, split }
 
 // `setting` is whatever else was said of the place, such as "the Drowned Rat". `at` is a time that
@@ -48,111 +50,8 @@ pub fn Phrase.speaks_of_leaving(self) -> Bool {
   ])
 }
 
-// Why the officer won't guess at what a phrase means.
-pub table Puzzle  | reply: Str {
-  hedged          | "Tell me what did happen, not what didn't or might have."
-  vague           | "Be exact, please."
-  inexact         | "Be exact, in hours and minutes."
-  outside_night   | "The night ran from 9pm until 5am."
-  two_harbors     | "One harbor at a time."
-  sea_and_harbor  | "At sea or in a harbor? One at a time."
-  coming_or_going | "Never mind coming or going. Say where you were at that minute."
-  two_times       | "One stretch of time, please."
-  pronoun         | "Names, please."
-  unclear_name    | "I can't tell where that name ends."
-}
-
-// Words that stood where a name would, but that hold a remark or a number, as "Tom Again" does,
-// or that name nobody, as "the" does.
-pub data NotAName { words: Text }
-
 // Words that would be cut off a name, but may hold more of the list, as "in law and Tom" does.
 pub data UnclearList { words: Text }
-
-type Idiom = sea | all_night | nobody_else | only | company | exception | hedge | filler
-
-// An idiom has to come before any shorter one that it begins with.
-const idioms: List<(Text, Idiom)> = [
-  ("out at sea", :sea),
-  ("at sea", :sea),
-  ("on the water", :sea),
-  ("rowing", :sea),
-  ("afloat", :sea),
-  ("adrift", :sea),
-  ("all night", :all_night),
-  ("nobody else", :nobody_else),
-  ("no one else", :nobody_else),
-  ("nobody", :nobody_else),
-  ("no one", :nobody_else),
-  ("no-one", :nobody_else),
-  ("noone", :nobody_else),
-  ("none", :nobody_else),
-  ("all alone", :nobody_else),
-  ("alone", :nobody_else),
-  ("by myself", :nobody_else),
-  ("on my own", :nobody_else),
-  ("just me", :nobody_else),
-  ("only me", :nobody_else),
-  ("just myself", :nobody_else),
-  ("only myself", :nobody_else),
-  ("only", :only),
-  ("just", :only),
-  ("with", :company),
-  ("but for", :exception),
-  ("but", :exception),
-  ("not", :hedge),
-  ("no", :hedge),
-  ("never", :hedge),
-  ("cannot", :hedge),
-  ("neither", :hedge),
-  ("nor", :hedge),
-  ("nowhere", :hedge),
-  ("anywhere", :hedge),
-  ("apart from", :hedge),
-  ("away from", :hedge),
-  ("far from", :hedge),
-  ("other than", :hedge),
-  ("rather than", :hedge),
-  ("instead of", :hedge),
-  ("without", :hedge),
-  ("except", :hedge),
-  ("or", :hedge),
-  ("maybe", :hedge),
-  ("perhaps", :hedge),
-  ("probably", :hedge),
-  ("possibly", :hedge),
-  ("might", :hedge),
-  ("may have", :hedge),
-  ("could have", :hedge),
-  ("must have", :hedge),
-  ("i guess", :hedge),
-  ("i suppose", :hedge),
-  ("i think", :filler),
-  ("it was", :filler),
-  ("that was", :filler),
-  ("of course", :filler),
-  ("i", :filler),
-  ("me", :filler),
-  ("myself", :filler),
-  ("we", :filler),
-  ("was", :filler),
-  ("were", :filler),
-  ("stayed", :filler),
-  ("there", :filler),
-  ("still", :filler),
-]
-
-// Returns whether this is a word such as "wasn't", with its apostrophe or without.
-fn is_negated_verb(key: Str) -> Bool {
-  key.ends_with("n't")
-    or key.strip_suffix("nt") is some(verb)
-      and verb is "was" | "were" | "is" | "are" | "did" | "do" | "does" | "had" | "have" | "has"
-        | "could" | "would" | "should" | "must" | "ca" | "wo" | "ai"
-}
-
-fn is_remark(key: Str) -> Bool {
-  key is "again" | "too" | "also" | "then" | "as" | "who" | "same" | "him" | "them"
-}
 
 // The words that were cut off a list of names, from `start` until he's given names again.
 type Tail {
@@ -200,33 +99,9 @@ fn Parser.is_between_parts(self) -> Bool {
   not may_be_name and (@setting.is_empty() or ends_name(@key(-1)) and @key(-1) != "and")
 }
 
-// Returns whether the name so far needs another word, as "the" and "Tom's" do, but "Mr A" doesn't.
-fn Parser.is_name_unfinished(self) -> Bool {
-  last = @name.last()?.key else return false
-  is_initial = is_a_or_an(last) and @name.size > 1 and @key(-2) != "of"
-  needs_noun(last) and not is_initial or is_possessive(last)
-}
-
 fn Parser.end_name(edit self) {
-  first = @name.first() else return
-  if @name.size == 1 and first.key is "her" | "someone" | "somebody" | "you" { fail Puzzle.pronoun }
-
-  // Typed back in a list, a bare "Officer" would be dropped as a way of addressing him.
-  if @name.size == 1 and first.key == "officer" { @name = split("the officer") }
-
-  is_description = opens_description(@name[0].key)
-  parts = List.filled_by(@name.size, at => {
-    word = @name[at]
-    if is_description {
-      if at == 0 { word.key } else { word.typed }
-    } else if word.key is "the" | "of" {
-      word.key
-    } else {
-      capitalized(word.typed)
-    }
-  })
-
-  @phrase.names.push(parts.join(" "))
+  if @name.is_empty() { return }
+  @phrase.names.push(names.written(@name))
   @name.clear()
 }
 
@@ -349,12 +224,10 @@ fn Parser.read_duration(edit self) -> Bool {
 }
 
 fn Parser.read_idiom(edit self) -> Bool {
-  if is_negated_verb(@key()) { fail Puzzle.hedged }
-  (text, idiom) =
-    idioms.first_where(((text, _)) => spells(@words, @position, text)) else return false
+  (text, idiom) = idiom_at(@words, @position) else return false
 
   // As in "the Rowing Club" or "my rowing partner".
-  if idiom is :sea and (@key(-1) == "the" or text == "rowing" and @is_name_unfinished()) {
+  if idiom is :sea and (@key(-1) == "the" or text == "rowing" and names.is_unfinished(@name)) {
     return false
   }
 
@@ -405,7 +278,9 @@ fn Parser.read_harbor(edit self) -> Bool {
 fn Parser.read_plain_word(edit self) {
   word = @words[@position]
   if has_unit(@words, @position) { @says_unread_unit = true }
-  is_description = is_pastime(word.key) and @is_name_unfinished()  // as in "the dancing master"
+
+  // as in "the dancing master"
+  is_description = is_pastime(word.key) and names.is_unfinished(@name)
   if @is_naming and cuts_name(word.key) and not is_description { @start_tail() }
 
   if not @is_naming {
@@ -478,14 +353,6 @@ fn read_phrase(text: Str, expects_names: Bool, shows_setting: Bool) -> Phrase {
   phrase
 }
 
-fn is_no_name(name: Str) -> Bool {
-  words = split(name)
-  name.chars.any(unicode.is_digit)
-    or words.all(word => needs_noun(word.key))
-    or words.last()?.key == "sir"
-    or words.any(word => is_remark(word.key))
-}
-
 fn reads_back(name: Str) -> Bool {
   phrase = read_phrase(name, expects_names: true, shows_setting: false) catch _ { return false }
   phrase == Phrase { names: [name] }
@@ -495,48 +362,9 @@ fn reads_back(name: Str) -> Bool {
 // `shows_setting` is whether the phrase's setting will be in the preview, and not just dropped.
 pub fn parse(text: Str, expects_names: Bool, shows_setting: Bool = true) -> Phrase {
   phrase = read_phrase(text, expects_names, shows_setting)
-  if phrase.names.first_where(name => is_no_name(name)) is some(words) { fail NotAName { words } }
+  for name in phrase.names { names.check(name) }
 
   // The player may have to give a name again, so he takes none that he'd read differently then.
   if not phrase.names.all(name => reads_back(name)) { fail Puzzle.unclear_name }
   phrase
-}
-
-// A reply has to come before any shorter one that it begins with.
-const replies: List<(Text, Bool)> = [
-  ("no", false),
-  ("n", false),
-  ("nay", false),
-  ("nope", false),
-  ("never", false),
-  ("wrong", false),
-  ("not", false),
-  ("i wasn't", false),
-  ("i wasnt", false),
-  ("i was not", false),
-  ("yes", true),
-  ("y", true),
-  ("aye", true),
-  ("yeah", true),
-  ("yep", true),
-  ("correct", true),
-  ("indeed", true),
-  ("that's right", true),
-  ("it is", true),
-  ("i was", true),
-]
-
-// Returns whether the answer is a yes or a no, or none if any of it says something else.
-pub fn agreement(text: Str) -> Bool? {
-  words =
-    split(text).filter(word => word.key is not ("," | "-" | "there") and not is_address(word.key))
-  var agrees: Bool? = none, position = 0
-  while position < words.size {
-    (reply, is_yes) = try replies.first_where(((reply, _)) => spells(words, position, reply))
-    if agrees == (not is_yes) { return none }
-    agrees = is_yes
-    position += reply.words().count()
-  }
-
-  agrees
 }

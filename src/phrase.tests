@@ -1,3 +1,5 @@
+import ./phrase/names { NotAName }
+
 fn place(text: Str) -> Phrase { parse(text, expects_names: false) }
 
 fn people(text: Str) -> Phrase { parse(text, expects_names: true) }
@@ -74,11 +76,6 @@ test "he won't guess at a hedge, a denial or a vague time" {
   expect people("with him") fails NotAName { words: "Him" }
 }
 
-test "yes and no" {
-  expect agreement("Aye, I was") == true and agreement("no.") == false
-  expect agreement(each("", "Culver", "nobody")) is none
-}
-
 const jumble_words: List<Text> = [
   "at", "from", "until", "to", "for", "and", "with", "of", "the", ",", "-", "half", "past", "ten",
   "11:30", "9999", "hours", "a", "culver", "cul", "Tom", "alone", "rowing", "between", "dawn", "é",
@@ -137,23 +134,6 @@ test "short of a harbor isn't in it" {
 test "after nobody, but brings the one who was there" {
   expect people(each("nobody but Tom", "no one was there but Tom", "alone but for Tom"))
     == Phrase { names: ["Tom"], is_everyone: true }
-}
-
-test "an answer is a yes or a no just when all of it is" {
-  ayes: List<Text> = ["yes", "Aye", "indeed", "I was", "that's right"]
-  noes: List<Text> = ["no", "Nope", "never", "I wasn't", "I was not"]
-  others: List<Text> = ["idea", "doubt", "mind", "or", "maybe", "at Dunlin", "I don't recall"]
-  pieces = ayes + noes + others + ["sir"]
-  for first in ayes[..3] + noes[..3] {
-    for second in pieces {
-      for third in pieces {
-        side = if ayes.has(first) { ayes } else { noes }
-        is_plain = [second, third].all(piece => side.has(piece) or piece == "sir")
-        expect agreement("{first}, {second} {third}.")
-          == if is_plain { some(ayes.has(first)) } else { none }
-      }
-    }
-  }
 }
 
 const exact_times: List<Text> = ["11:30", "half past one", "2am", "ten to one", "eleven thirty"]
@@ -278,7 +258,7 @@ test "an inn keeps its name, whichever part of a harbor's name or time of day is
 }
 
 test "a harbor that you were in is never dropped for the sea" {
-  for (sea, idiom) in idioms {
+  for (sea, idiom) in idioms.idioms {
     if idiom is not :sea { continue }
     for ashore in ["{sea} at Culver", "{sea}, in Culver", "Culver, then {sea}"] {
       expect place(ashore) fails _
