@@ -1,12 +1,12 @@
 // Picks the place, the times and the companions out of a short phrase.
 import unicode
 import ./chart { Harbor }
+import ./lengths { Length, duration_at }
 import ./phrase/idioms { idiom_at }
 import ./phrase/names
 import ./puzzle { Puzzle }
 import ./spoken_time {
-  blurs, duration_at, has_unit, is_part_of_length, is_part_of_time, runs_on, starts_number, time_at,
-  with_part_of_day,
+  blurs, blurs_after, is_part_of_time, starts_number, time_at, with_part_of_day,
 }
 import ./times { Minute, dawn, dusk }
 import ./vocabulary {
@@ -68,6 +68,7 @@ type Parser {
   shows_setting: Bool,
   position: Int = 0,
   phrase: Phrase = Phrase {},
+  length: Length = Length.new(),
   harbors: List<Harbor> = [],
   name: List<Word> = [],
   setting: List<Word> = [],
@@ -76,9 +77,7 @@ type Parser {
   says_only: Bool = false,
   says_ashore: Bool = false,  // A harbor was given as a place, and not as part of a crossing.
   says_coming_or_going: Bool = false,
-  says_unread_unit: Bool = false,  // A word such as "30mins" went to a name or to the setting.
-  says_loose_time: Bool = false,   // A time came with no word before it to say that it's a time.
-  says_between: Bool = false,      // A time has come after "between", so "and" can bring its end.
+  says_between: Bool = false,  // A time has come after "between", so "and" can bring its end.
 }
 
 fn Parser.key(self, offset: Int = 0) -> Str { key_at(@words, @position + offset) }
@@ -198,9 +197,8 @@ fn Parser.read_time(edit self) -> Bool {
 
   if is_vague { fail Puzzle.vague }
   reading = with_part_of_day(@words, bare)
-  if runs_on(@words, reading.end) { fail Puzzle.inexact }
-  if not is_marked and is_number and @key(-1) == "for" { fail Puzzle.inexact }  // "for 1,5 hours"
-  if not is_marked or marker == "-" { @says_loose_time = true }
+  if blurs_after(@words, reading.end) { fail Puzzle.inexact }
+  @length.note_time(@words, start, reading.end, is_loose: not is_marked or marker == "-")
   if marker == "between" { @says_between = true }
 
   edit slot = if is_start { @phrase.from } else if is_end { @phrase.until } else { @phrase.at }
@@ -210,16 +208,8 @@ fn Parser.read_time(edit self) -> Bool {
   true
 }
 
-fn Parser.read_duration(edit self) -> Bool {
-  start = if @key() == "for" { @position + 1 } else { @position }
-  reading = duration_at(@words, start) else return false
-  is_inexact = blurs(@words, start - 1)
-    or runs_on(@words, reading.end)
-    or is_part_of_length(@words, start, reading.end)
-  if is_inexact { fail Puzzle.inexact }
-  if @phrase.duration is not none { fail Puzzle.two_times }
-  @phrase.duration = reading.value
-  @position = reading.end
+fn Parser.read_length(edit self) -> Bool {
+  @position = @length.read(@words, @position) else return false
   true
 }
 
@@ -234,7 +224,8 @@ fn Parser.read_idiom(edit self) -> Bool {
   match idiom {
     :sea => @phrase.is_at_sea = true
     :all_night => {
-      if blurs(@words, @position - 1) or runs_on(@words, @position + 2) { fail Puzzle.inexact }
+      if blurs(@words, @position - 1) or blurs_after(@words, @position + 2) { fail Puzzle.inexact }
+      @length.note_time(@words, @position, @position + 2, is_loose: false)
       set_time(edit @phrase.from, dusk)
       set_time(edit @phrase.until, dawn)
     }
@@ -277,7 +268,7 @@ fn Parser.read_harbor(edit self) -> Bool {
 
 fn Parser.read_plain_word(edit self) {
   word = @words[@position]
-  if has_unit(@words, @position) { @says_unread_unit = true }
+  @length.note_word(@words, @position)
 
   // as in "the dancing master"
   is_description = is_pastime(word.key) and names.is_unfinished(@name)
@@ -322,7 +313,7 @@ fn read_phrase(text: Str, expects_names: Bool, shows_setting: Bool) -> Phrase {
   words = without_address(split(text))
   var parser = Parser { words, is_naming: expects_names, shows_setting }
   while parser.position < parser.words.size {
-    if parser.read_time() or parser.read_duration() or parser.read_idiom() or parser.read_harbor() {
+    if parser.read_time() or parser.read_length() or parser.read_idiom() or parser.read_harbor() {
       parser.end_name()
       if edit parser.tail is some(tail) { tail.is_in_place = false }
     } else {
@@ -335,11 +326,7 @@ fn read_phrase(text: Str, expects_names: Bool, shows_setting: Bool) -> Phrase {
   var phrase = take parser.phrase
   phrase.setting = trimmed(parser.setting)
   if parser.says_only and not phrase.names.is_empty() { phrase.is_everyone = true }
-
-  // What he did read may be the rest of that length, as in "1h 30 mins" or "2 and a bit hours".
-  if parser.says_unread_unit and (phrase.duration is not none or parser.says_loose_time) {
-    fail Puzzle.inexact
-  }
+  phrase.duration = parser.length.whole()
 
   if phrase.is_at_sea and parser.says_ashore { fail Puzzle.sea_and_harbor }
 

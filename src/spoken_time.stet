@@ -1,7 +1,7 @@
-// Reads times and lengths of time as people say them, such as "half past one" or "for an hour".
+// Reads numbers and times of day as people say them, such as "twenty-five" or "half past one".
 import unicode
 import ./times { dawn, dusk, midnight, since_dusk }
-import ./vocabulary { is_a_or_an, is_full_until, is_until }
+import ./vocabulary { is_full_until, is_until }
 import ./words { Word, is_capitalized_at, key_at, spells }
 
 // `value` was read from the words before `end`. `may_be_name` is for a lone word that could as
@@ -31,7 +31,7 @@ fn short_number(key: Str) -> Int? {
 }
 
 // Reads "25", "twenty five" or "twenty-five".
-fn number(words: [Word], at: Int) -> Reading? {
+pub fn number(words: [Word], at: Int) -> Reading? {
   key = key_at(words, at)
   if short_number(key) is some(value) { return Reading { value, end: at + 1 } }
 
@@ -54,9 +54,7 @@ pub fn starts_number(words: [Word], at: Int) -> Bool {
 
 fn is_fraction_or_round(key: Str) -> Bool { key is "half" | "quarter" | "hundred" | "thousand" }
 
-fn is_minutes_word(key: Str) -> Bool { key is "minutes" | "minute" | "mins" | "min" }
-
-fn is_hours_word(key: Str) -> Bool { key is "hours" | "hour" | "hrs" | "hr" }
+pub fn is_minutes_word(key: Str) -> Bool { key is "minutes" | "minute" | "mins" | "min" }
 
 // Returns minutes since dusk, counting on through the next day. Without "am" or "pm", an hour is
 // the one that falls in the night.
@@ -189,39 +187,6 @@ pub fn with_part_of_day(words: [Word], time: Reading) -> Reading {
   Reading { value: if first <= time.value <= last { time.value } else { no_time }, end }
 }
 
-// Reads "20 minutes", "half an hour", "2 hours 10 minutes" or "an hour and a half", as minutes.
-pub fn duration_at(words: [Word], at: Int) -> Reading? {
-  is_half_hour = spells(words, at, "half an hour")
-    or spells(words, at, "a half") and is_hours_word(key_at(words, at + 2))
-  if is_half_hour { return Reading { value: 30, end: at + 3 } }
-  if spells(words, at, "a quarter of an hour") { return Reading { value: 15, end: at + 5 } }
-
-  count = if is_a_or_an(key_at(words, at)) {
-    Reading { value: 1, end: at + 1 }
-  } else {
-    try number(words, at)
-  }
-
-  if is_minutes_word(key_at(words, count.end)) {
-    return Reading { value: count.value, end: count.end + 1 }
-  }
-
-  if spells(words, count.end, "and a half hours") {
-    return Reading { value: count.value * 60 + 30, end: count.end + 4 }
-  }
-
-  if not is_hours_word(key_at(words, count.end)) { return none }
-
-  (minutes, end) = (count.value * 60, count.end + 1)
-  if spells(words, end, "and a half") { return Reading { value: minutes + 30, end: end + 3 } }
-  rest = if key_at(words, end) == "and" { end + 1 } else { end }
-  if number(words, rest) is some(more) and is_minutes_word(key_at(words, more.end)) {
-    return Reading { value: minutes + more.value, end: more.end + 1 }
-  }
-
-  Reading { value: minutes, end }
-}
-
 // Returns whether a time that comes after this word is only near the truth.
 pub fn blurs(words: [Word], at: Int) -> Bool {
   key_at(words, at) is "about" | "around" | "roughly" | "approximately" | "nearly" | "almost"
@@ -229,15 +194,11 @@ pub fn blurs(words: [Word], at: Int) -> Bool {
     or spells(words, at - 1, "close to")
 }
 
-// Returns whether the words from `end` on change the time or the length that they follow.
-pub fn runs_on(words: [Word], end: Int) -> Bool {
-  next = key_at(words, end)
-  is_minutes_word(next)
-    or is_hours_word(next)
-    or [
-      "ish", "at most", "at least", "at the latest", "at the earliest", "and a quarter",
-      "and a half",
-    ].any(ending => spells(words, end, ending))
+// Returns whether the words from `end` on make a time or a length only near the truth.
+pub fn blurs_after(words: [Word], end: Int) -> Bool {
+  ["ish", "at most", "at least", "at the latest", "at the earliest"].any(
+    ending => spells(words, end, ending)
+  )
 }
 
 // Returns whether the lone number before `end` is only part of a time, as in "two oh five".
@@ -246,73 +207,4 @@ pub fn is_part_of_time(words: [Word], end: Int) -> Bool {
     or key_at(words, end) is "past" | "oh" | "o"
     or key_at(words, end) is "a" | "p" and key_at(words, end + 1) == "m"
     or key_at(words, end) is "of" | "before" | "after" and time_at(words, end + 1) is not none
-}
-
-const beside_a_unit = ascii_set("0123456789-")
-const letters_of_hours = ascii_set("hours")
-
-// Returns whether this word has a unit of time in it, as "hours", "30mins" and "1h30" do. After a
-// number, so has any slip for "hours". "The Happy Hour" and "Min" are names.
-pub fn has_unit(words: [Word], at: Int) -> Bool {
-  key = key_at(words, at)
-  may_be_name = key == "min" or key_at(words, at - 1) == "the" or key_at(words, at - 2) == "the"
-  if may_be_name and is_capitalized_at(words, at) { return false }
-  is_counted =
-    starts_number(words, at) or key_at(words, at - 1) == "an" or number(words, at - 1) is not none
-  key.split_in(beside_a_unit).any(
-    part => is_hours_word(part)
-      or is_minutes_word(part)
-      or is_counted and (part == "m" or part.has('h') and part.trim_chars(letters_of_hours) == "")
-  )
-}
-
-fn joins_lengths(key: Str) -> Bool {
-  key is "and" | "," | "-" | "plus" | "minus" | "less" | "then" | "a" | "another"
-}
-
-// A capital marks a name, unless the length that runs up to `end` has one too.
-fn is_name_beside_length(words: [Word], at: Int, end: Int) -> Bool {
-  is_capitalized_at(words, at) and not is_capitalized_at(words, end - 1)
-}
-
-// Returns whether an unread amount, such as "1/2" or "1 day", comes just before the length.
-fn follows_amount(words: [Word], at: Int, end: Int) -> Bool {
-  var last = at - 1
-  while joins_lengths(key_at(words, last)) { last -= 1 }
-  if starts_number(words, last) { return time_at(words, last) is none }
-
-  // Neither "the three tuns" nor "until 2 alone" is an amount, and "for" begins a new length.
-  count = number(words, last - 1) else return false
-  is_other = key_at(words, last - 2) is "the" | "with" | "at" | "from" | "since" | "to"
-    or is_until(key_at(words, last - 2))
-    or key_at(words, last) is "for" | "am" | "pm"
-    or is_name_beside_length(words, last, end)
-  count.end == last and not is_other
-}
-
-// Returns whether a further amount comes from `end` on, such as "30mns" or "and a bit".
-fn leads_to_amount(words: [Word], end: Int) -> Bool {
-  var next = end
-  while joins_lengths(key_at(words, next)) { next += 1 }
-  is_time = time_at(words, next) is some(time) and not time.may_be_name
-  is_vague = key_at(words, next) is "bit" | "more" | "change"
-    or key_at(words, next) is "some" | "little" | "while"
-      and key_at(words, next + 1) is "" | "," | "with" | "more" | "longer"
-  next > end and is_vague
-    or starts_number(words, next) and not is_time and not is_name_beside_length(words, next, end)
-}
-
-// Returns whether the length that was read from `at` up to `end` is only part of what was said, as
-// "an hour" is in "three quarters of an hour" or "an hour past midnight".
-pub fn is_part_of_length(words: [Word], at: Int, end: Int) -> Bool {
-  before = key_at(words, at - 1)
-  is_joined = before is "and" | "to" | "-"
-    and (key_at(words, at - 2) == "hundred" or number(words, at - 2) is not none)
-  after = if key_at(words, end) == "and" { end + 1 } else { end }
-  is_joined
-    or before is "of" | "half" | "hundred" | "twice"
-    or number(words, after) is not none
-    or key_at(words, end) is "past" | "earlier" | "ago" | "plus" | "twice"
-    or follows_amount(words, at, end)
-    or leads_to_amount(words, end)
 }

@@ -9,12 +9,6 @@ fn time_of(text: Str) -> Text? {
   if Minute.of(reading.value) is some(minute) { clock(minute) } else { "outside" }
 }
 
-fn length_of(text: Str) -> Int? {
-  typed = split(text)
-  reading = try duration_at(typed, 0)
-  if reading.end == typed.size { reading.value } else { none }
-}
-
 test "every time reads back as the clock shows it" {
   for minute in dusk..=dawn { expect time_of(clock(minute)) == clock(minute) }
 }
@@ -51,21 +45,6 @@ test "a time outside the night isn't moved into it" {
 test "ranges and names aren't single times" {
   expect time_of(each("11 to 12", "10 to 1", "tom", "sam", "one-eyed", "99999999999999999999", ""))
     is none
-}
-
-test "lengths of time" {
-  expect length_of(
-    each(
-      "90 minutes",
-      "ninety mins",
-      "an hour and a half",
-      "one and a half hours",
-      "1 hour 30 minutes",
-    )
-  ) == 90
-  expect length_of(each("half an hour", "a half hour")) == 30 and length_of("two hours") == 120
-  expect length_of("a minute") == 1 and length_of("a quarter of an hour") == 15
-  expect length_of(each("20", "a drink")) is none
 }
 
 test "one digit after the point isn't a number of minutes" {
