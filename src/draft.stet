@@ -3,8 +3,9 @@ import ./cast
 import ./chart { Harbor }
 import ./facts { Company, Fact, Whereabouts }
 import ./notebook { Entry }
-import ./phrase { Phrase, UnclearList, parse }
+import ./phrase { Phrase, parse }
 import ./phrase/names { NotAName }
+import ./phrase/tail { UnclearList }
 import ./puzzle { Puzzle }
 import ./times { Minute, Span, clock }
 import ./yes_or_no { agreement }

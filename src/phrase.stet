@@ -3,16 +3,14 @@ import unicode
 import ./chart { Harbor }
 import ./lengths { Length, duration_at }
 import ./phrase/idioms { idiom_at }
+import ./phrase/name_list { NameList }
 import ./phrase/names
 import ./puzzle { Puzzle }
 import ./spoken_time {
   blurs, blurs_after, is_part_of_time, starts_number, time_at, with_part_of_day,
 }
 import ./times { Minute, dawn, dusk }
-import ./vocabulary {
-  cuts_name, ends_name, is_address, is_pastime, is_preposition, is_separator, is_until,
-  starts_activity,
-}
+import ./vocabulary { ends_name, is_address, is_preposition, is_until, starts_activity }
 import ./words { Word, is_capitalized_at, key_at, spells, split }
 
 // `setting` is whatever else was said of the place, such as "the Drowned Rat". `at` is a time that
@@ -50,31 +48,16 @@ pub fn Phrase.speaks_of_leaving(self) -> Bool {
   ])
 }
 
-// Words that would be cut off a name, but may hold more of the list, as "in law and Tom" does.
-pub data UnclearList { words: Text }
-
-// The words that were cut off a list of names, from `start` until he's given names again.
-type Tail {
-  start: Int,
-  may_hold_names: Bool,
-  is_in_place: Bool = false,  // They've reached a place after "at" that the preview will show.
-  separator: Text? = none,    // The "and", comma or dash that another name could come after now.
-}
-
-// Words go to `name` while `is_naming`, and otherwise to `setting`.
 type Parser {
   words: List<Word>,
-  is_naming: Bool,
+  people: NameList,
   shows_setting: Bool,
   position: Int = 0,
   phrase: Phrase = Phrase {},
   length: Length = Length.new(),
   harbors: List<Harbor> = [],
-  name: List<Word> = [],
   setting: List<Word> = [],
-  tail: Tail? = none,
-  time_end: Int? = none,  // The position after the last time that "from" or "until" brought.
-  says_only: Bool = false,
+  time_end: Int? = none,      // The position after the last time that "from" or "until" brought.
   says_ashore: Bool = false,  // A harbor was given as a place, and not as part of a crossing.
   says_coming_or_going: Bool = false,
   says_between: Bool = false,  // A time has come after "between", so "and" can bring its end.
@@ -82,69 +65,12 @@ type Parser {
 
 fn Parser.key(self, offset: Int = 0) -> Str { key_at(@words, @position + offset) }
 
-// Returns whether the next word could begin a name, though the list was cut off before it.
-fn Parser.may_resume_list(self) -> Bool {
-  tail = @tail else return false
-  separator = tail.separator else return false
-
-  // "Tom at Culver, playing cards" is just Tom, but anything after "and" may be someone.
-  not tail.is_in_place and (separator == "and" or not cuts_name(@key()))
-}
-
 // Returns whether the next word would start a new part of the phrase, and not continue one, as
 // "Eel" does in "the Pig and Eel".
 fn Parser.is_between_parts(self) -> Bool {
-  may_be_name = @is_naming or @may_resume_list() and not @key().chars.any(unicode.is_digit)
+  may_be_name =
+    @people.is_open() or @people.may_resume(@key()) and not @key().chars.any(unicode.is_digit)
   not may_be_name and (@setting.is_empty() or ends_name(@key(-1)) and @key(-1) != "and")
-}
-
-fn Parser.end_name(edit self) {
-  if @name.is_empty() { return }
-  @phrase.names.push(names.written(@name))
-  @name.clear()
-}
-
-// Sends the words from here on to the setting.
-fn Parser.start_tail(edit self) {
-  // "Tom and Singing Sam" may be two people.
-  is_listed = is_pastime(@key()) and @key(-1) == "and"
-  @end_name()
-  @is_naming = false
-  @tail = Tail {
-    start: if is_listed { @position - 1 } else { @position },
-    may_hold_names: is_listed,
-  }
-}
-
-// Takes note of the next word, which is going to the setting.
-fn Parser.extend_tail(edit self) {
-  (key, may_be_name) = (copy @key(), @may_resume_list())
-  edit tail = @tail else return
-  if is_separator(key) {
-    if tail.separator != "and" { tail.separator = key }
-    return
-  }
-
-  if may_be_name { tail.may_hold_names = true }
-  if key == "at" { tail.is_in_place = @shows_setting }
-  tail.separator = none
-}
-
-fn Parser.end_tail(edit self) {
-  tail = @tail.take() else return
-  if not tail.may_hold_names { return }
-
-  // "Drinking and singing with Tom" and "drinking and singing alone" are cut off no name.
-  is_about_you =
-    @phrase.names.is_empty() and (@key() == "with" or @words.any(word => word.key == "alone"))
-  if is_about_you { return }
-  typed = @words[tail.start..@position].map(word => word.typed)
-  fail UnclearList { words: typed.join(" ").replace(" ,", ",") }
-}
-
-fn Parser.start_names(edit self) {
-  @end_tail()
-  @is_naming = true
 }
 
 fn set_time(edit slot: Minute?, value: Int) {
@@ -155,8 +81,8 @@ fn set_time(edit slot: Minute?, value: Int) {
 // Returns whether "quarter till two" ends a name here, as in "the old quarter till two". Only the
 // preview can settle that, so he objects if it wouldn't show the name.
 fn Parser.is_quarter_a_name(self, is_marked: Bool) -> Bool {
-  if @is_naming {
-    if @name.is_empty() and @words[@position].typed == "quarter" { fail Puzzle.inexact }
+  if @people.is_open() {
+    if not @people.is_inside_name() and @words[@position].typed == "quarter" { fail Puzzle.inexact }
     return not ends_name(@key())
   }
 
@@ -188,8 +114,8 @@ fn Parser.read_time(edit self) -> Bool {
   if counts_back and @is_quarter_a_name(is_marked) { return false }
 
   next = key_at(@words, bare.end)
-  stands_alone =
-    (is_marked or @is_between_parts()) and (ends_name(next) or @is_naming and starts_activity(next))
+  stands_alone = (is_marked or @is_between_parts())
+    and (ends_name(next) or @people.is_open() and starts_activity(next))
   if bare.may_be_name and not stands_alone {
     if not is_sure { return false }
     if is_part_of_time(@words, bare.end) { fail Puzzle.inexact }
@@ -217,7 +143,7 @@ fn Parser.read_idiom(edit self) -> Bool {
   (text, idiom) = idiom_at(@words, @position) else return false
 
   // As in "the Rowing Club" or "my rowing partner".
-  if idiom is :sea and (@key(-1) == "the" or text == "rowing" and names.is_unfinished(@name)) {
+  if idiom is :sea and (@key(-1) == "the" or text == "rowing" and @people.is_name_unfinished()) {
     return false
   }
 
@@ -229,15 +155,18 @@ fn Parser.read_idiom(edit self) -> Bool {
       set_time(edit @phrase.from, dusk)
       set_time(edit @phrase.until, dawn)
     }
-    :nobody_else => {
-      @phrase.is_everyone = true
-      if edit @tail is some(tail) { tail.separator = none }
-    }
+    :nobody_else => @people.note_nobody_else()
     // As in "only with Tom" or "with Tom only", but not "with Tom for only an hour".
-    :only => if @key(1) == "with" or @is_naming and @key(1) is "" | "," { @says_only = true }
-    :company => @start_names()
+    :only => if @key(1) == "with" or @people.is_open() and @key(1) is "" | "," {
+      @people.note_only()
+    }
+    :company => @people.open(@words, @position)
     // "Nobody but Tom" says who was there. "Everyone but Tom" says who wasn't.
-    :exception => if @phrase.is_everyone { @start_names() } else { fail Puzzle.hedged }
+    :exception => if @people.has_nobody_else {
+      @people.open(@words, @position)
+    } else {
+      fail Puzzle.hedged
+    }
     :hedge => fail Puzzle.hedged
     :filler => {}
   }
@@ -248,9 +177,9 @@ fn Parser.read_idiom(edit self) -> Bool {
 
 // A harbor can be cut to its first three letters or more, where that can't be part of a name.
 fn Parser.read_harbor(edit self) -> Bool {
-  if @is_naming and @key(-1) == "of" { return false }  // as in "the vicar of Culver"
+  if @people.is_open() and @key(-1) == "of" { return false }  // as in "the vicar of Culver"
   is_coming_or_going = @key(-1) is "to" | "for" | "left" | "leaving"
-  starts_part = @is_between_parts() or is_coming_or_going and not @is_naming
+  starts_part = @is_between_parts() or is_coming_or_going and not @people.is_open()
   may_be_short = @key().size >= 3 and starts_part and ends_name(@key(1)) and @key(1) != "and"
   short = Harbor.all.first_where(each => may_be_short and each.name.starts_with(@key()))
   harbor = Harbor.from_name(@key()) else short else return false
@@ -269,21 +198,11 @@ fn Parser.read_harbor(edit self) -> Bool {
 fn Parser.read_plain_word(edit self) {
   word = @words[@position]
   @length.note_word(@words, @position)
-
-  // as in "the dancing master"
-  is_description = is_pastime(word.key) and names.is_unfinished(@name)
-  if @is_naming and cuts_name(word.key) and not is_description { @start_tail() }
-
-  if not @is_naming {
-    @extend_tail()
+  if not @people.read(@words, @position, @shows_setting) {
     if word.key is not ("," | "-") { @setting.push(word) }
-  } else if is_separator(word.key) {
-    @end_name()
-  } else {
+  } else if @position == @time_end and @people.is_inside_name() and @people.has_names() {
     // "Waiting" isn't a second person in "Tom until 2 waiting for Silas".
-    if @position == @time_end and not @phrase.names.is_empty() { fail Puzzle.unclear_name }
-    if @key(-1) is "only" | "just" { @says_only = true }
-    @name.push(word)
+    fail Puzzle.unclear_name
   }
 
   @position += 1
@@ -311,21 +230,19 @@ fn without_address(words: [Word]) -> List<Word> {
 
 fn read_phrase(text: Str, expects_names: Bool, shows_setting: Bool) -> Phrase {
   words = without_address(split(text))
-  var parser = Parser { words, is_naming: expects_names, shows_setting }
+  var parser = Parser { words, people: NameList.new(is_open: expects_names), shows_setting }
   while parser.position < parser.words.size {
     if parser.read_time() or parser.read_length() or parser.read_idiom() or parser.read_harbor() {
-      parser.end_name()
-      if edit parser.tail is some(tail) { tail.is_in_place = false }
+      parser.people.interrupt()
     } else {
       parser.read_plain_word()
     }
   }
 
-  parser.end_name()
-  parser.end_tail()
+  company = parser.people.finish(parser.words)
   var phrase = take parser.phrase
+  (phrase.names, phrase.is_everyone) = (company.names, company.is_everyone)
   phrase.setting = trimmed(parser.setting)
-  if parser.says_only and not phrase.names.is_empty() { phrase.is_everyone = true }
   phrase.duration = parser.length.whole()
 
   if phrase.is_at_sea and parser.says_ashore { fail Puzzle.sea_and_harbor }
