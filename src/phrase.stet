@@ -2,6 +2,7 @@
 import unicode
 import ./chart { Harbor }
 import ./lengths { Length, duration_at }
+import ./phrase/given_place { GivenPlace, bearing_after }
 import ./phrase/idioms { idiom_at }
 import ./phrase/name_list { NameList }
 import ./phrase/names
@@ -55,11 +56,9 @@ type Parser {
   position: Int = 0,
   phrase: Phrase = Phrase {},
   length: Length = Length.new(),
-  harbors: List<Harbor> = [],
+  place: GivenPlace = GivenPlace.new(),
   setting: List<Word> = [],
-  time_end: Int? = none,      // The position after the last time that "from" or "until" brought.
-  says_ashore: Bool = false,  // A harbor was given as a place, and not as part of a crossing.
-  says_coming_or_going: Bool = false,
+  time_end: Int? = none,       // The position after the last time that "from" or "until" brought.
   says_between: Bool = false,  // A time has come after "between", so "and" can bring its end.
 }
 
@@ -148,7 +147,7 @@ fn Parser.read_idiom(edit self) -> Bool {
   }
 
   match idiom {
-    :sea => @phrase.is_at_sea = true
+    :sea => @place.note_sea()
     :all_night => {
       if blurs(@words, @position - 1) or blurs_after(@words, @position + 2) { fail Puzzle.inexact }
       @length.note_time(@words, @position, @position + 2, is_loose: false)
@@ -178,19 +177,14 @@ fn Parser.read_idiom(edit self) -> Bool {
 // A harbor can be cut to its first three letters or more, where that can't be part of a name.
 fn Parser.read_harbor(edit self) -> Bool {
   if @people.is_open() and @key(-1) == "of" { return false }  // as in "the vicar of Culver"
-  is_coming_or_going = @key(-1) is "to" | "for" | "left" | "leaving"
-  starts_part = @is_between_parts() or is_coming_or_going and not @people.is_open()
+  bearing = bearing_after(@key(-1))
+  starts_part = @is_between_parts() or bearing is :coming_or_going and not @people.is_open()
   may_be_short = @key().size >= 3 and starts_part and ends_name(@key(1)) and @key(1) != "and"
   short = Harbor.all.first_where(each => may_be_short and each.name.starts_with(@key()))
   harbor = Harbor.from_name(@key()) else short else return false
-  is_short_of_it = @key(-1) is "near" | "off" | "outside" | "toward" | "towards"
-  if is_short_of_it and not @phrase.is_at_sea { fail Puzzle.vague }
-  is_on_course = is_coming_or_going or @key(-1) is "from" | "of" | "past" | "between" | "and"
-  if not (is_short_of_it or is_on_course) { @says_ashore = true }
-  if is_coming_or_going { @says_coming_or_going = true }
 
+  @place.note_harbor(harbor, bearing)
   if is_preposition(@key(-1)) and @setting.last()?.key == @key(-1) { _ = @setting.pop() }
-  @harbors.push_unique(harbor)
   @position += if @key(1) is "harbor" | "harbour" { 2 } else { 1 }
   true
 }
@@ -244,16 +238,7 @@ fn read_phrase(text: Str, expects_names: Bool, shows_setting: Bool) -> Phrase {
   (phrase.names, phrase.is_everyone) = (company.names, company.is_everyone)
   phrase.setting = trimmed(parser.setting)
   phrase.duration = parser.length.whole()
-
-  if phrase.is_at_sea and parser.says_ashore { fail Puzzle.sea_and_harbor }
-
-  // Someone who is "rowing from Culver to Dunlin" is in neither.
-  if not phrase.is_at_sea {
-    if parser.says_coming_or_going { fail Puzzle.coming_or_going }
-    if parser.harbors.size > 1 { fail Puzzle.two_harbors }
-    phrase.harbor = parser.harbors.first()
-  }
-
+  (phrase.harbor, phrase.is_at_sea) = (parser.place.harbor(), parser.place.is_at_sea)
   phrase
 }
 
