@@ -1,18 +1,18 @@
 // Picks the place, the times and the companions out of a short phrase.
 import unicode
 import ./chart { Harbor }
-import ./lengths { Length, duration_at }
+import ./lengths { Length }
 import ./phrase/given_place { GivenPlace, bearing_after }
+import ./phrase/given_times { GivenTimes }
 import ./phrase/idioms { idiom_at }
+import ./phrase/marker { Marker }
 import ./phrase/name_list { NameList }
 import ./phrase/names
 import ./puzzle { Puzzle }
-import ./spoken_time {
-  blurs, blurs_after, is_part_of_time, starts_number, time_at, with_part_of_day,
-}
-import ./times { Minute, dawn, dusk }
+import ./spoken_time { Reading, blurs, blurs_after }
+import ./times { Minute }
 import ./vocabulary { ends_name, is_address, is_preposition, is_until, starts_activity }
-import ./words { Word, is_capitalized_at, key_at, spells, split }
+import ./words { Word, key_at, spells, split }
 
 // `setting` is whatever else was said of the place, such as "the Drowned Rat". `at` is a time that
 // came with no word for a start or an end.
@@ -49,17 +49,17 @@ pub fn Phrase.speaks_of_leaving(self) -> Bool {
   ])
 }
 
+// The parser decides which part of the phrase each word belongs to. Each part keeps what it's
+// given, and judges that by its own rules.
 type Parser {
   words: List<Word>,
-  people: NameList,
   shows_setting: Bool,
   position: Int = 0,
-  phrase: Phrase = Phrase {},
-  length: Length = Length.new(),
+  people: NameList,
   place: GivenPlace = GivenPlace.new(),
-  setting: List<Word> = [],
-  time_end: Int? = none,       // The position after the last time that "from" or "until" brought.
-  says_between: Bool = false,  // A time has come after "between", so "and" can bring its end.
+  times: GivenTimes = GivenTimes.new(),
+  length: Length = Length.new(),
+  setting: List<Word> = [],  // The words that no other part took.
 }
 
 fn Parser.key(self, offset: Int = 0) -> Str { key_at(@words, @position + offset) }
@@ -72,70 +72,53 @@ fn Parser.is_between_parts(self) -> Bool {
   not may_be_name and (@setting.is_empty() or ends_name(@key(-1)) and @key(-1) != "and")
 }
 
-fn set_time(edit slot: Minute?, value: Int) {
-  if slot is not none { fail Puzzle.two_times }
-  slot = Minute.of(value) else fail Puzzle.outside_night
-}
-
-// Returns whether "quarter till two" ends a name here, as in "the old quarter till two". Only the
-// preview can settle that, so he objects if it wouldn't show the name.
-fn Parser.is_quarter_a_name(self, is_marked: Bool) -> Bool {
+// Returns whether a time such as "quarter till two" is the end of a name, as in "the old quarter
+// till two". Only the preview can settle that, so he objects if it wouldn't show the name.
+fn Parser.is_quarter_a_name(self, marker: Marker, start: Int, time: Reading) -> Bool {
+  if not @words[start..time.end].any(word => is_until(word.key)) { return false }
   if @people.is_open() {
     if not @people.is_inside_name() and @words[@position].typed == "quarter" { fail Puzzle.inexact }
     return not ends_name(@key())
   }
 
-  if is_marked or @key() == "a" or @is_between_parts() { return false }
+  if marker is not :absent or @key() == "a" or @is_between_parts() { return false }
   if not @shows_setting { fail Puzzle.inexact }
   true
 }
 
-fn Parser.read_time(edit self) -> Bool {
-  marker = copy @key()
-  is_start = marker is "from" | "since" | "between"
-  is_end = is_until(marker)
-    or marker is "to" | "-"
-    or marker == "and" and @says_between and @phrase.until is none
-  is_vague = marker is "before" | "after" | "by" or blurs(@words, @position)
-  is_marked = is_start or is_end or is_vague or marker == "at"
-  start = if is_marked { @position + 1 } else { @position }
+// Returns whether a time of one word is part of a name, as in "Three Tuns" or "pier 3".
+fn Parser.is_lone_word_a_name(self, marker: Marker, start: Int, time: Reading) -> Bool {
+  if not time.may_be_name or marker.rules_out_name(@words, start) { return false }
+  next = key_at(@words, time.end)
+  stands_alone = (marker is not :absent or @is_between_parts())
+    and (ends_name(next) or @people.is_open() and starts_activity(next))
+  not stands_alone
+}
 
-  // After these words, a number is always a time, and so is "dawn", though "Dawn" may not be.
-  promises_time = marker == "from" or is_until(marker)
-  is_number = starts_number(@words, start)
-  is_sure = promises_time and (is_number or not is_capitalized_at(@words, start))
-  bare = time_at(@words, start) else {
-    if is_sure and is_number and duration_at(@words, start) is none { fail Puzzle.inexact }
+fn Parser.read_time(edit self) -> Bool {
+  marker = Marker.of(@words, @position, @times.awaits_and())
+  start = if marker is :absent { @position } else { @position + 1 }
+  bare = marker.time(@words, start) else return false
+  if @is_quarter_a_name(marker, start, bare) or @is_lone_word_a_name(marker, start, bare) {
     return false
   }
 
-  counts_back = @words[start..bare.end].any(word => is_until(word.key))
-  if counts_back and @is_quarter_a_name(is_marked) { return false }
-
-  next = key_at(@words, bare.end)
-  stands_alone = (is_marked or @is_between_parts())
-    and (ends_name(next) or @people.is_open() and starts_activity(next))
-  if bare.may_be_name and not stands_alone {
-    if not is_sure { return false }
-    if is_part_of_time(@words, bare.end) { fail Puzzle.inexact }
-  }
-
-  if is_vague { fail Puzzle.vague }
-  reading = with_part_of_day(@words, bare)
-  if blurs_after(@words, reading.end) { fail Puzzle.inexact }
-  @length.note_time(@words, start, reading.end, is_loose: not is_marked or marker == "-")
-  if marker == "between" { @says_between = true }
-
-  edit slot = if is_start { @phrase.from } else if is_end { @phrase.until } else { @phrase.at }
-  set_time(edit slot, reading.value)
-  if promises_time { @time_end = reading.end }
-  @position = reading.end
+  time = marker.exact(@words, bare)
+  @length.note_time(@words, start, time.end, marker.is_loose)
+  @times.add(marker, time)
+  @position = time.end
   true
 }
 
 fn Parser.read_length(edit self) -> Bool {
   @position = @length.read(@words, @position) else return false
   true
+}
+
+fn Parser.read_all_night(edit self, end: Int) {
+  if blurs(@words, @position - 1) or blurs_after(@words, end) { fail Puzzle.inexact }
+  @length.note_time(@words, @position, end, is_loose: false)
+  @times.add_whole_night()
 }
 
 fn Parser.read_idiom(edit self) -> Bool {
@@ -146,14 +129,10 @@ fn Parser.read_idiom(edit self) -> Bool {
     return false
   }
 
+  end = @position + text.words().count()
   match idiom {
     :sea => @place.note_sea()
-    :all_night => {
-      if blurs(@words, @position - 1) or blurs_after(@words, @position + 2) { fail Puzzle.inexact }
-      @length.note_time(@words, @position, @position + 2, is_loose: false)
-      set_time(edit @phrase.from, dusk)
-      set_time(edit @phrase.until, dawn)
-    }
+    :all_night => @read_all_night(end)
     :nobody_else => @people.note_nobody_else()
     // As in "only with Tom" or "with Tom only", but not "with Tom for only an hour".
     :only => if @key(1) == "with" or @people.is_open() and @key(1) is "" | "," {
@@ -170,7 +149,7 @@ fn Parser.read_idiom(edit self) -> Bool {
     :filler => {}
   }
 
-  @position += text.words().count()
+  @position = end
   true
 }
 
@@ -192,11 +171,12 @@ fn Parser.read_harbor(edit self) -> Bool {
 fn Parser.read_plain_word(edit self) {
   word = @words[@position]
   @length.note_word(@words, @position)
-  if not @people.read(@words, @position, @shows_setting) {
-    if word.key is not ("," | "-") { @setting.push(word) }
-  } else if @position == @time_end and @people.is_inside_name() and @people.has_names() {
+  if @people.read(@words, @position, @shows_setting) {
     // "Waiting" isn't a second person in "Tom until 2 waiting for Silas".
-    fail Puzzle.unclear_name
+    is_further_name = @people.is_inside_name() and @people.has_names()
+    if is_further_name and @times.promised_one_ends_at(@position) { fail Puzzle.unclear_name }
+  } else if word.key is not ("," | "-") {
+    @setting.push(word)
   }
 
   @position += 1
@@ -233,13 +213,21 @@ fn read_phrase(text: Str, expects_names: Bool, shows_setting: Bool) -> Phrase {
     }
   }
 
+  // If more than one of these three would object, he gives the first objection.
   company = parser.people.finish(parser.words)
-  var phrase = take parser.phrase
-  (phrase.names, phrase.is_everyone) = (company.names, company.is_everyone)
-  phrase.setting = trimmed(parser.setting)
-  phrase.duration = parser.length.whole()
-  (phrase.harbor, phrase.is_at_sea) = (parser.place.harbor(), parser.place.is_at_sea)
-  phrase
+  duration = parser.length.whole()
+  harbor = parser.place.harbor()
+  Phrase {
+    harbor,
+    is_at_sea: parser.place.is_at_sea,
+    setting: trimmed(parser.setting),
+    at: parser.times.at,
+    from: parser.times.from,
+    until: parser.times.until,
+    duration,
+    names: company.names,
+    is_everyone: company.is_everyone,
+  }
 }
 
 fn reads_back(name: Str) -> Bool {

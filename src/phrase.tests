@@ -1,4 +1,5 @@
 import ./phrase/names { NotAName }
+import ./times { dawn, dusk }
 
 fn place(text: Str) -> Phrase { parse(text, expects_names: false) }
 
