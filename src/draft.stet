@@ -8,6 +8,7 @@ import ./phrase/names { NotAName }
 import ./phrase/tail { UnclearList }
 import ./puzzle { Puzzle }
 import ./times { Minute, Span, clock }
+import ./timing { Asked, EndsTooSoon, Timing, keeps_times }
 import ./yes_or_no { agreement }
 
 // `hint` is what the officer says to an answer that tells him nothing new.
@@ -33,9 +34,7 @@ pub data Draft {
   allows_sea: Bool = false,
   place: Place? = none,
   setting: Text? = none,
-  span: Span? = none,
-  has_start: Bool = false,  // This is only kept for a hole. Elsewhere he assumes a start.
-  has_end: Bool = false,
+  timing: Timing? = none,
   company: Company = Company {},
   agrees: Bool? = none,
 }
@@ -44,7 +43,7 @@ pub data Draft {
 pub data Question { prompt: Text, draft: Draft }
 
 pub fn Draft.about(minute: Minute, wants: [Blank]) -> Draft {
-  Draft { wants, asked_minute: minute, span: Span.at(minute) }
+  Draft { wants, asked_minute: minute, timing: Timing.starting_at(minute) }
 }
 
 pub fn Draft.in_hole(missing: Span) -> Draft {
@@ -60,9 +59,9 @@ fn Draft.is_filled(self, blank: Blank) -> Bool {
   match blank {
     :place => @place is not none
     :setting => @setting is not none
-    :time => @span is not none
-    :start => @has_start
-    :end => @has_end
+    :time => @timing is not none
+    :start => @came() is not none
+    :end => @left() is not none
     :company => @company.is_everyone or not @company.names.is_empty()
     :witness => not @company.names.is_empty()
     :agreement => @agrees is not none
@@ -71,14 +70,12 @@ fn Draft.is_filled(self, blank: Blank) -> Bool {
 
 pub fn Draft.next_blank(self) -> Blank? { @wants.first_where(blank => not @is_filled(blank)) }
 
-// These return the ends of a stay in a hole, once you've given them.
-pub fn Draft.came(self) -> Minute? {
-  if @has_start { @span?.from } else { none }
-}
+pub fn Draft.span(self) -> Span? { @timing?.span }
 
-pub fn Draft.left(self) -> Minute? {
-  if @has_end { @span?.until } else { none }
-}
+// These return each end of the stay, once he has it.
+pub fn Draft.came(self) -> Minute? { @timing?.came() }
+
+pub fn Draft.left(self) -> Minute? { @timing?.left() }
 
 // Returns what the draft says so far, once it has a place and a time.
 pub fn Draft.entry(self, question: Int) -> Entry? {
@@ -93,7 +90,7 @@ pub fn Draft.entry(self, question: Int) -> Entry? {
   }
 
   setting = if whereabouts is :at_sea { none } else { @setting }
-  Entry { source: :answer(question), fact: Fact { span: try @span, whereabouts }, setting }
+  Entry { source: :answer(question), fact: Fact { span: try @span(), whereabouts }, setting }
 }
 
 fn Draft.take_place(edit self, said: Phrase) {
@@ -105,73 +102,22 @@ fn Draft.take_place(edit self, said: Phrase) {
   if said.harbor is some(harbor) { @place = :harbor(harbor) }
 }
 
-// He drops no time that the answer gave, and changes none.
-spec fn keeps_times(kept: Span?, said: Phrase) -> Bool {
-  (if said.from is some(from) { kept?.from == from })
-    and (if said.until is some(until) { kept?.until == until })
-    and (if said.at is some(at) { kept is some(span) and span.covers(at) })
-    and if said.duration is some(minutes) {
-      kept is some(span) and span.until - span.from == minutes
-    }
-}
-
 fn Draft.take_times(edit self, said: Phrase, blank: Blank) {
-  claim if succeeds { keeps_times(@span, said) }
+  claim if succeeds { keeps_times(@span(), said) }
 
-  // A bare time says when a stay ended, if that's what he asked, and otherwise when it was.
-  is_bare_end = blank is :end and said.from is none and said.until is none and said.duration is none
-  start: Minute? = if is_bare_end { none } else { said.from else said.at }
-  end = if is_bare_end { said.at } else { said.until }
-  if start is none and end is none and said.duration is none { return }
-
-  from = if start is none and end is some(last) and said.duration is some(minutes) {
-    Minute.of(last - minutes) else fail Puzzle.outside_night
-  } else {
-    start else @span?.from else end else fail Objection { reply: "Starting when?" }
+  asked: Asked = match blank {
+    :start => :start
+    :end => :end
+    else => :neither
   }
 
-  until = if said.duration is some(minutes) and end is none {
-    Minute.of(from + minutes) else fail Puzzle.outside_night
-  } else {
-    end else max(from, if said.from is not none { @span?.until else from } else { from })
+  // In a hole he assumes neither end of a stay.
+  revised = timing.revised(@timing, said, asked, assumes_start: @hole is none) else return
+  if @asked_minute is some(minute) and not revised.span.covers(minute) {
+    fail Objection { reply: "I'm asking about {clock(minute)}." }
   }
 
-  if until < from {
-    fail Objection { reply: "That would end before it began, at {clock(from)}." }
-  }
-
-  span = Span { from, until }
-  if said.duration is some(minutes) and minutes != until - from { fail Puzzle.two_times }
-  if said.at is some(at) and not span.covers(at) { fail Puzzle.two_times }
-  if @asked_minute is some(asked) and not span.covers(asked) {
-    fail Objection { reply: "I'm asking about {clock(asked)}." }
-  }
-
-  @span = span
-  @has_end = end is not none or said.duration is not none
-}
-
-// In a hole he assumes neither end of a stay, and keeps the one that he has until he gets the
-// other.
-fn Draft.take_times_in_hole(edit self, said: Phrase, blank: Blank) {
-  claim if succeeds { keeps_times(@span, said) }
-
-  var times = copy said
-  if said.from is none and said.until is none and said.duration is none {
-    if said.at is none { return }
-    if blank is :start { times.from = said.at }
-    if blank is :end { times.until = said.at }
-  } else {
-    times.from = said.from else said.at
-  }
-
-  // A length and one end settle the other.
-  if times.duration is none or times.until is none { times.from = times.from else @came() }
-  if times.duration is none or times.from is none { times.until = times.until else @left() }
-
-  @span = none
-  @take_times(times, blank)
-  @has_start = times.from is not none or times.duration is not none
+  @timing = revised
 }
 
 fn Draft.take_company(edit self, said: Phrase, is_asked: Bool, known: [Text]) {
@@ -187,19 +133,6 @@ fn Draft.take_company(edit self, said: Phrase, is_asked: Bool, known: [Text]) {
   }
 }
 
-// A time with no "from" or "until" answers what he asked, or starts a length. He objects if the
-// words around it say that it's the other end of the stay.
-fn check_bare_time(said: Phrase, blank: Blank) {
-  if said.at is none or said.from is not none or said.until is not none { return }
-  if blank is :start or said.duration is not none {
-    if said.speaks_of_leaving() {
-      fail Objection { reply: "That's when you left. When did you come?" }
-    }
-  } else if blank is :end and said.speaks_of_coming() {
-    fail Objection { reply: "That's when you came. Until when did you stay?" }
-  }
-}
-
 fn Draft.take_answer(edit self, text: Str, blank: Blank, known: [Text]) {
   if blank is :agreement {
     @agrees = agreement(text)
@@ -210,8 +143,7 @@ fn Draft.take_answer(edit self, text: Str, blank: Blank, known: [Text]) {
   takes_setting = @setting is none and blank is :place | :setting
   said = parse(text, expects_names: asks_names, shows_setting: takes_setting)
   @take_place(said)
-  check_bare_time(said, blank)
-  if @hole is none { @take_times(said, blank) } else { @take_times_in_hole(said, blank) }
+  @take_times(said, blank)
   if @subject is none { @take_company(said, asks_names, known) }
   if takes_setting { @setting = said.setting }
 }
@@ -220,7 +152,7 @@ fn Draft.take_answer(edit self, text: Str, blank: Blank, known: [Text]) {
 // notebook.
 fn Draft.check_hole(self, known: [Text]) {
   hole = @hole else return
-  if @span is some(span) and not hole.contains(span) {
+  if @span() is some(span) and not hole.contains(span) {
     fail Objection {
       reply: "I'm asking about {clock(hole.from)} until {clock(hole.until)}. Keep within that.",
     }
@@ -232,7 +164,7 @@ fn Draft.check_hole(self, known: [Text]) {
 }
 
 fn Draft.check_length(self) {
-  (some(longest), some(span)) = (@longest_stay, @span) else return
+  (some(longest), some(span)) = (@longest_stay, @span()) else return
   length = span.until - span.from
   if length > longest and @place != :sea {
     fail Objection {
@@ -250,12 +182,12 @@ pub fn Draft.with_answer(self, text: Str, known: [Text]) -> Draft {
 
   claim if succeeds
       and @longest_stay is some(longest)
-      and result.span is some(span)
+      and result.span() is some(span)
       and result.place != :sea {
     span.until - span.from <= longest
   }
 
-  claim if succeeds and @hole is some(hole) and result.span is some(span) {
+  claim if succeeds and @hole is some(hole) and result.span() is some(span) {
     hole.from <= span.from and span.until <= hole.until
   }
 
@@ -269,6 +201,9 @@ pub fn Draft.with_answer(self, text: Str, known: [Text]) -> Draft {
     fail match e {
       Objection(objection) => objection
       Puzzle(puzzle) => Objection { reply: puzzle.reply }
+      EndsTooSoon(stay) => Objection {
+        reply: "That would end before it began, at {clock(stay.from)}.",
+      }
       NotAName(stray) => Objection { reply: "‘{stray.words}’ isn't a name. Names, please." }
       UnclearList(cut) => Objection {
         reply: "I can't tell who's who in ‘{cut.words}’. Just their names, please.",

@@ -2,7 +2,12 @@ import ./wording { sentence }
 
 // "Where were you at 11pm?"
 fn scene(last: Blank = :company) -> Draft {
-  Draft { wants: [:place, :end, last], asked_minute: 120, span: Span.at(120), allows_sea: true }
+  Draft {
+    wants: [:place, :end, last],
+    asked_minute: 120,
+    timing: Timing.starting_at(120),
+    allows_sea: true,
+  }
 }
 
 // Returns the finished statement, the blank that he'd ask about next, or his objection.
@@ -59,14 +64,14 @@ test "a statement about someone else" {
 }
 
 test "a leading question" {
-  leading = Draft { wants: [:agreement], place: :harbor(:culver), span: Span.at(120) }
+  leading = Draft { wants: [:agreement], place: :harbor(:culver), timing: Timing.starting_at(120) }
   expect after(leading, ["yes"]) == "I was at Culver at 11:00pm."
   expect after(leading, ["no"]) == "I was not at Culver at 11:00pm."
   expect after(leading, ["perhaps"]) == "Yes or no."
 }
 
 test "an answer that only starts like a yes or a no is neither" {
-  leading = Draft { wants: [:agreement], place: :harbor(:culver), span: Span.at(120) }
+  leading = Draft { wants: [:agreement], place: :harbor(:culver), timing: Timing.starting_at(120) }
   expect after(leading, [each("indeed not", "no doubt", "no idea", "yes, at Dunlin")])
     == "Yes or no."
 }
@@ -267,7 +272,7 @@ test "a time after from, until or till is that time, and is no part of the place
     for (rest, setting) in after_a_time {
       answer = "Culver {marker} {time} {rest}"
       draft = told(answer) else panic("he objects to {answer}")
-      expect (answer, draft.span.map(wording.when), draft.setting)
+      expect (answer, draft.span().map(wording.when), draft.setting)
         == (answer, "at {meant}", setting)
     }
   }
@@ -305,7 +310,7 @@ test "any other number after from, until or till is read rightly, or he objects"
       for (rest, setting) in after_a_time {
         answer = "{lead} {marker} {time} {rest}"
         draft = told(answer, blank) else continue
-        expect (answer, draft.span.map(wording.when)) == (answer, "at {meant}")
+        expect (answer, draft.span().map(wording.when)) == (answer, "at {meant}")
         expect draft.setting is none or draft.setting == setting
         expect draft.company.names.all(name => name == "Tom")
       }
@@ -345,7 +350,7 @@ fn is_never_cut(length: Str, minutes: Int?) -> Bool {
   ["for {length}", "{length}", "with Tom for {length}", "for {length} with Tom"].all(answer => {
     [from_nine, Draft { ..from_nine, place: :harbor(:culver) }].all(asked => {
       draft = asked.with_answer(answer, []) catch _ { return true }
-      not draft.has_end or draft.span?.until == minutes
+      draft.left() is none or draft.span()?.until == minutes
     })
   })
 }
@@ -428,5 +433,14 @@ test "a length is still read beside a time, or a name that has a number or a uni
     "for 20 minutes, 11:00",
     "for 20 minutes and a drink",
   )
-  expect scene().with_answer(answer, []).span == Span { from: 120, until: 140 }
+  expect scene().with_answer(answer, []).span() == Span { from: 120, until: 140 }
+}
+
+test "outside a hole, repeating the start that he assumes tells him nothing" {
+  expect after(scene(), ["Culver", "from 11"]) == Blank.end.hint
+}
+
+test "outside a hole, a new start keeps the end that he has, but he asks for it again" {
+  moved = scene().with_answer("Culver until 12", []).with_answer("from 10", [])
+  expect moved.span() == Span { from: 60, until: 180 } and moved.next_blank() == :end
 }

@@ -97,7 +97,7 @@ fn stays_asked_about(game: Interview, stays: Int) -> List<Int> {
   :asking(question, _) = game.stage else panic("the interview is over")
   game.book.entries.filter_map(entry => {
     (:answer(number), :ashore(_, company)) = (entry.source, entry.fact.whereabouts) else return none
-    is_meant = if question.draft.span is some(span) {
+    is_meant = if question.draft.span() is some(span) {
       entry.fact.span.overlaps(span)
     } else {
       company.names.has(question.draft.company.names[0])
@@ -168,7 +168,7 @@ test "on any night he goes back once over each stay, but not one that's still in
 test "he objects to a stay of more than an hour at every question that takes one" (seed: u8) {
   var game = with_holes_filled(seed)
   while copy game.stage is :asking(_, draft) {
-    from = min(draft.span?.from else 0, times.dawn - 61)
+    from = min(draft.span()?.from else 0, times.dawn - 61)
     game.answer("from {clock(from)} for 61 minutes") catch objection {
       expect objection.reply.contains("61 minutes") or draft.next_blank() == :agreement
     }

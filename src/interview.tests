@@ -115,7 +115,7 @@ const loose_answers: List<Text> = [
 // Returns short answers that would get the current question into the notebook, if there are any.
 fn safe_answers(game: Interview) -> List<Text>? {
   :asking(_, draft) = game.stage else return none
-  minute = draft.span?.from
+  minute = draft.span()?.from
   at_that_minute =
     game.book.entries.filter(entry => minute is some(asked) and entry.fact.span.covers(asked))
   company = cast.names_in(at_that_minute.filter(entry => entry.fact.whereabouts is :ashore(_, _)))
@@ -181,7 +181,7 @@ test "however odd the story so far, the next question has a safe answer" {
 // Returns a loose answer, or a whole stay near the time that he's asking about.
 fn odd_answer(game: Interview, edit rng: Rng) -> Text {
   :asking(_, draft) = game.stage else panic("the interview is over")
-  near = draft.hole else draft.span else Span { from: dusk, until: dawn }
+  near = draft.hole else draft.span() else Span { from: dusk, until: dawn }
   if rng.chance(0.5) { return loose_answer(game, edit rng) }
   from = max(dusk, rng.between(near.from, near.until) - rng.below(2) * rng.below(62))
   known = cast.names_in(game.book.entries)
@@ -292,7 +292,7 @@ test "a question names the time, the person and the harbor that its answer will 
       draft = question.draft
       var parts = draft.company.names.map(name => as_he_says(name))
       if draft.subject is some(name) { parts.push(as_he_says(name)) }
-      if draft.span is some(span) { parts.push(" {clock(span.from)}") }
+      if draft.span() is some(span) { parts.push(" {clock(span.from)}") }
       if draft.place is some(:harbor(harbor)) { parts.push(harbor.title) }
       expect not parts.is_empty() and parts.all(part => question.prompt.contains(part))
       expect game.transcript.last()?.text == question.prompt

@@ -94,7 +94,7 @@ fn clock_or_blank(minute: Minute?) -> Text { minute.map(clock) else "____" }
 // Neither end of a stay in a hole is shown until it has been given.
 fn times_so_far(draft: Draft) -> Text {
   if draft.hole is none {
-    return if draft.span is some(span) { when(span) } else { "at ____" }
+    return if draft.span() is some(span) { when(span) } else { "at ____" }
   }
 
   "from {clock_or_blank(draft.came())} until {clock_or_blank(draft.left())}"

@@ -59,7 +59,7 @@ pub fn Liar.new(real: RealNight, seed: Int, flourish: Str = "") -> Liar {
 }
 
 fn Liar.scene_for(self, draft: Draft) -> Scene? {
-  if draft.span is some(span) {
+  if draft.span() is some(span) {
     return @scenes.first_where(scene => scene.span.covers(span.from))
   }
 

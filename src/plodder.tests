@@ -52,7 +52,7 @@ fn time_together(draft: Draft, game: Interview) -> Text {
 pub fn reply(game: Interview) -> Text {
   :asking(_, draft) = game.stage else panic("the interview is over")
   if draft.hole is some(hole) { return stay_in(hole, game) }
-  minute = draft.span?.from else return time_together(draft, game)
+  minute = draft.span()?.from else return time_together(draft, game)
   alibi = Harbor.all.first_where(harbor => harbor != game.real.landing.harbor)
   harbor = harbor_at(game, minute) else alibi else panic("there's one harbor")
   company = cast.names_in(stays_at(game, minute))

@@ -113,7 +113,7 @@ pub fn ask(number: Int, real: RealNight, entries: [Entry], edit rng: Rng) -> Que
 
 // Returns what he says to get a blank filled that the question itself didn't ask for.
 pub fn follow_up(draft: Draft, blank: Blank) -> Text {
-  all_along = if draft.span is some(span) and span.from < span.until {
+  all_along = if draft.span() is some(span) and span.from < span.until {
     " all that while"
   } else {
     ""

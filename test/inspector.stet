@@ -19,7 +19,7 @@ fn guesses(game: Interview) -> List<Text> {
 
   told = game.book.entries.first_where(
     entry => entry.source is :answer(_)
-      and if draft.span is some(span) {
+      and if draft.span() is some(span) {
         entry.fact.span.overlaps(span)
       } else {
         cast.names_in([entry]) == draft.company.names
