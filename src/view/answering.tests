@@ -2,6 +2,34 @@
 import /src/view { Desk, ctrl_q, says }
 import /src/wording { sentence }
 
+const readme: [u8] = embed "../../README.md"
+
+test "the interview in README.md runs as shown" {
+  text = readme.utf8_lossy()
+  (_, some(rest)) = text.cut_text("### A short interview") else panic("README.md has no interview")
+  shown = rest.cut('#').0.lines().filter_map(line => line.strip_prefix("    "))
+  var desk = Desk.after([]), said = ""
+  for line in shown {
+    if line.strip_prefix("› ") is some(answer) {
+      _ = desk.press("{answer}\r")
+      said = ""
+    } else {
+      said.add(line)
+      expect says(desk.press(""), said)
+    }
+  }
+
+  expect desk.app.game.stage is :accused(_)
+  in_time: List<Text> = [
+    "the Drowned Rat",
+    "Culver",
+    "2:30",
+    "Old Tom",
+    "the chapel until 1:20 with my aunt",
+  ]
+  expect Desk.after(in_time).app.game.number == 3
+}
+
 test "what he'll write is shown before Enter, and is what he writes" {
   var desk = Desk.new()
   expect desk.press("\rthe inn").contains("So far: I was at ____ (the inn) at 2:05am…")
