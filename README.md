@@ -191,7 +191,8 @@ so he goes by these lists:
 
 - He drops "sir" or "officer" when commas set it off, as in `Tom, sir`.
 - He objects to a name that holds a digit, ends in the word "sir", or holds one of the words again,
-  too, also, then, as, who, same, him and them. Nobody is called just "the", "a", "my" or "his".
+  too, also, then, as, who, same, him and them. Nobody is called just the, a, an, my, your, his, their
+  or our.
 - He ends a name where a place or a pastime could begin, as in `Tom at the inn` or `Tom playing cards`,
   though `the dancing master` is a name. If the list could go on in the words that he'd cut off, as in
   `my brother in law and Tom`, he objects and quotes them. He lets a place after "at" pass if the preview
